@@ -1,0 +1,20 @@
+# Notes
+
+## Open questions about the spec
+- **What happens when an object loses its last chain in the middle of a day?** The spec frees an
+  object "when the calendar passes" its last day, but also says that any remaining object can show
+  its chain. Freeing can't be undone, so the object stays until the calendar next advances. Until
+  then its last day is today, it has no chain to show, and a new link saves it. A new object that
+  nothing refers to yet is treated the same way. Right after an advance, every object has a chain.
+- **Can a link be extended after it has lapsed?** No: it's gone. If both objects are still there,
+  add a new link.
+
+## Rules that must always hold
+1. Nothing is freed while a complete chain from an open case still reaches it.
+2. An object is freed, exactly once, as soon as the calendar passes its last day.
+3. A loop never extends its own life.
+4. After any change, every date equals the one calculated from scratch.
+5. The chain that an object shows is real: it starts at an open case, its links join up, and its
+   earliest expiry is the object's last day.
+6. The id of a freed object, or of a link that's gone, never refers to anything else.
+7. A call that's refused changes nothing.
