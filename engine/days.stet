@@ -1,0 +1,56 @@
+// Expiry dates as callers see them, and as the engine stores them.
+import time { Date }
+
+// How long a link lasts or an object is kept. The date itself is included.
+pub type Expiry = through(Date) | indefinite
+
+Expiry is Shown {
+  fn text(self) -> Text {
+    match self {
+      :through(date) => "through {date}"
+      :indefinite => "indefinitely"
+    }
+  }
+}
+
+// An expiry in four bytes, so that comparing two of them takes one instruction. Every date lies
+// between `unreached` and `forever`.
+pub type Day = distinct u32
+
+// The day of an object that no chain reaches.
+pub const unreached: Day = 0
+pub const forever: Day = 0xffff_ffff
+
+// Shifts the earliest Date, in the year 0, to day 1.
+const offset = 719_529
+
+pub fn from_date(date: Date) -> Day {
+  claim unreached < result < forever
+
+  Day(date.day_number() + offset)
+}
+
+pub fn from_expiry(expiry: Expiry) -> Day {
+  match expiry {
+    :through(date) => from_date(date)
+    :indefinite => forever
+  }
+}
+
+pub fn Day.date(self) -> Date { Date.from_day_number(Int(self) - offset) }
+
+pub fn Day.expiry(self) -> Expiry {
+  if self == forever { :indefinite } else { :through(@date()) }
+}
+
+pub proof fn expiry_is_stored_exactly(expiry: Expiry) {
+  claim from_expiry(expiry).expiry() == expiry
+
+  if expiry is :through(date) { time.epoch_day_round_trip(date) }
+}
+
+pub proof fn days_are_in_calendar_order(a: Date, b: Date) {
+  claim (from_date(a) < from_date(b)) == ((a.year, a.month, a.day) < (b.year, b.month, b.day))
+
+  time.epoch_day_is_monotonic(a, b)
+}
