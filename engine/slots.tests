@@ -1,0 +1,25 @@
+fn Slots.must_insert(edit self, value: T) -> Index<T> { @insert(value) else panic("there's room") }
+
+test "an old handle doesn't find the value that takes its slot" {
+  var slots = Slots<Int>.new()
+  first = slots.must_insert(1)
+  stale = slots.handle(first)
+  slots.remove(first)
+  expect slots.find(stale) is none
+
+  second = slots.must_insert(2)
+  expect second == first and slots.at(second) == 2
+  expect slots.find(stale) is none and slots.find(slots.handle(second)) == second
+}
+
+test "a slot is retired before its generation can wrap around" {
+  var slots = Slots<Int> {
+    slots: [Slot { generation: last_generation - 2, value: 0 }],
+    vacant: [0],
+  }
+
+  last_use = slots.must_insert(1)
+  expect u32(last_use) == 0
+  slots.remove(last_use)
+  expect u32(slots.must_insert(2)) == 1
+}
