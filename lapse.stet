@@ -3,7 +3,113 @@
 
 pub module
 
-import ./engine/days
+import time { Date }
+import ./engine/dates { Dates }
+import ./engine/days { Day }
+import ./engine/graph { LinkIndex, NodeIndex }
+import ./engine/slots
 
 // Either :through(date), which includes that date, or :indefinite.
 pub type Expiry = days.Expiry
+
+// An id never refers to anything else once its object or link is gone. Nothing ties it to one
+// collector, so use it only with the one that it came from.
+pub type ObjectId { handle: slots.Handle<graph.Node> }
+pub type LinkId { handle: slots.Handle<graph.Link> }
+
+pub ObjectId is Equal
+pub LinkId is Equal
+
+// Why a call was refused. A call that's refused changes nothing.
+pub type Refusal = no_such_object | in_the_past | full
+
+Refusal is Shown {
+  fn text(self) -> Text {
+    match self {
+      :no_such_object => "the object has been freed"
+      :in_the_past => "the date is before the collector's today"
+      :full => "a collector holds at most {slots.capacity} objects, and as many links"
+    }
+  }
+}
+
+// Holds objects of type T, and the links between them.
+pub type Collector<T: Owned> {
+  dates: Dates,
+  // Each object's value, at its node's index.
+  values: List<T?> = [],
+  // The number of objects that haven't been freed.
+  pub readonly size: Size = 0,
+}
+
+// The collector never reads a clock, so its caller says what day it is.
+pub fn Collector.new(today: Date) -> Collector<T> {
+  Collector { dates: Dates.new(days.from_date(today)) }
+}
+
+pub fn Collector.today(self) -> Date { @dates.today().date() }
+
+// Adds an object. Until a chain reaches it, its last day is today.
+pub fn Collector.add(edit self, take value: T) -> ObjectId fails Refusal {
+  node = @dates.add_node() else fail :full
+  if Int(node) == @values.size { @values.push(value) } else { @values[Int(node)] = value }
+  @size += 1
+  @object_id(node)
+}
+
+// Adds an object that's an open case.
+pub fn Collector.add_case(edit self, take value: T) -> ObjectId fails Refusal {
+  id = @add(value)
+  @open_case(id)
+  id
+}
+
+// Makes an object an open case, if it isn't one. It's then kept indefinitely, and chains start at
+// it.
+pub fn Collector.open_case(edit self, id: ObjectId) fails Refusal { @dates.open_case(@node(id)) }
+
+// Adds a link from one object to another. Two objects may have any number of links between them.
+pub fn Collector.link(
+  edit self,
+  source: ObjectId,
+  target: ObjectId,
+  expiry: Expiry,
+) -> ignorable LinkId fails Refusal {
+  link = @dates.add_link(@node(source), @node(target), @day_to_come(expiry)) else fail :full
+  @link_id(link)
+}
+
+pub fn Collector.has(self, id: ObjectId) -> Bool { @find(id) is not none }
+
+// Returns the value itself and not a copy, so it can be changed in place.
+pub fn Collector.get(self, id: ObjectId) -> edit T? { try @values[Int(try @find(id))] }
+
+pub fn Collector.is_open_case(self, id: ObjectId) -> Bool {
+  @find(id) is some(node) and @dates.is_open_case(node)
+}
+
+// Returns how long an object will be kept if nothing changes, or none if it has been freed.
+pub fn Collector.last_day(self, id: ObjectId) -> Expiry? {
+  node = try @find(id)
+  max(@dates.graph.node(node).last_day, @dates.today()).expiry()
+}
+
+fn Collector.object_id(self, node: NodeIndex) -> ObjectId {
+  ObjectId { handle: @dates.graph.nodes.handle(node) }
+}
+
+fn Collector.link_id(self, link: LinkIndex) -> LinkId {
+  LinkId { handle: @dates.graph.links.handle(link) }
+}
+
+fn Collector.find(self, id: ObjectId) -> NodeIndex? { @dates.graph.nodes.find(id.handle) }
+
+fn Collector.node(self, id: ObjectId) -> NodeIndex fails Refusal {
+  @find(id) else fail :no_such_object
+}
+
+fn Collector.day_to_come(self, expiry: Expiry) -> Day fails Refusal {
+  day = days.from_expiry(expiry)
+  if day < @dates.today() { fail :in_the_past }
+  day
+}

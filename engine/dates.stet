@@ -1,0 +1,107 @@
+// Keeps every node's last day right as the graph changes.
+//
+// A link *offers* its target the earlier of its own expiry and its source's last day. A node's last
+// day is its best offer, and the link that made it is its *keeper*. Following keepers backward
+// always ends at an open case, which is why a loop can't keep itself.
+import ./calendar { Calendar }
+import ./days { Day, forever }
+import ./graph { Graph, LinkIndex, NodeIndex, no_link }
+
+// A day above a link's index, so that one comparison orders two offers.
+type Offer = u64
+
+fn is_better(a: Offer, b: Offer) -> Bool { a > b }
+
+pub type Dates {
+  pub readonly graph: Graph,
+  // Each node is filed under its last day.
+  pub readonly nodes_due: Calendar,
+  // These are empty between calls, and are kept only to reuse their memory.
+  offers: Heap<Offer> = Heap(),
+  settled: Deque<NodeIndex> = Deque(),
+}
+
+pub fn Dates.new(today: Day) -> Dates {
+  Dates { graph: Graph.new(), nodes_due: Calendar.new(today) }
+}
+
+pub fn Dates.today(self) -> Day { @nodes_due.today }
+
+pub fn Dates.is_open_case(self, node: NodeIndex) -> Bool {
+  @graph.node(node).last_day == forever and @graph.node(node).keeper == no_link
+}
+
+// Adds a node that nothing reaches yet, or returns none if there's no room.
+pub fn Dates.add_node(edit self) -> NodeIndex? {
+  node = try @graph.add_node()
+  @nodes_due.file(u32(node), @today())
+  node
+}
+
+pub fn Dates.open_case(edit self, node: NodeIndex) {
+  @settle(node, forever, no_link)
+  @spread()
+}
+
+// Returns none if there's no room.
+pub fn Dates.add_link(edit self, source: NodeIndex, target: NodeIndex, expiry: Day) -> LinkIndex? {
+  require expiry >= @today()
+
+  link = try @graph.add_link(source, target, expiry)
+  @consider(link, @offer(link))
+  @spread()
+  link
+}
+
+inline fn Dates.offer(self, index: LinkIndex) -> Day {
+  link = @graph.link(index)
+  min(link.expiry, @graph.node(link.source).last_day)
+}
+
+// Gives a link's target this day, if that's an improvement.
+inline fn Dates.consider(edit self, link: LinkIndex, day: Day) {
+  target = @graph.link(link).target
+  if day > @graph.node(target).last_day { @settle(target, day, link) }
+}
+
+// Gives a node its final day for this update. `spread` then passes that on.
+fn Dates.settle(edit self, index: NodeIndex, day: Day, keeper: LinkIndex) {
+  edit node = @graph.node(index)
+  is_later = day > node.last_day
+  node.last_day = day
+  node.keeper = keeper
+  if is_later {
+    @nodes_due.file(u32(index), day)
+    @settled.push_back(index)
+  }
+}
+
+// Passes later days on to all that they reach. This is Dijkstra's algorithm for widest paths: the
+// best offer is always taken first, so no node is settled twice.
+fn Dates.spread(edit self) {
+  loop {
+    while @settled.pop_front() is some(node) { @make_offers(node) }
+    offer = @offers.pop(is_better) else return
+    @consider(LinkIndex.wrap(offer), Day(offer >> 32))
+  }
+}
+
+fn Dates.make_offers(edit self, node: NodeIndex) {
+  day = @graph.node(node).last_day
+  var index = @graph.node(node).first_out
+  while index != no_link {
+    link = @graph.link(index)
+    if link.expiry >= day {
+      // No waiting offer can beat this one, so it skips the heap.
+      @consider(index, day)
+    } else if link.expiry > @graph.node(link.target).last_day {
+      @queue_offer(index, link.expiry)
+    }
+
+    index = link.next_out
+  }
+}
+
+fn Dates.queue_offer(edit self, link: LinkIndex, day: Day) {
+  @offers.push((u64(day) << 32) | u64(link), is_better)
+}

@@ -1,0 +1,115 @@
+// Takes the same steps in a collector and in the model, and compares them after each one.
+import lapse { Collector, Expiry, LinkId, ObjectId }
+import random
+import time { Date }
+import ./model { Link, Model, indefinite }
+
+const first_day = Date { year: 2027, month: 12, day: 28 }
+
+fn date_of(day: Int) -> Date { first_day.plus_days(day) else panic("tests stay near today") }
+
+fn expiry_of(day: Int) -> Expiry {
+  if day == indefinite { :indefinite } else { :through(date_of(day)) }
+}
+
+// Picks an object or a link, counting back from the newest. It may pick one that's gone.
+type Pick = u8
+
+// With so few dates, chains often tie.
+type Term = days(Soon) | indefinite
+type Soon = Int where -1 <= it <= 6
+
+type Step = add | open_case(Pick) | link(Pick, Pick, Term)
+
+// An object's value is its number.
+type Pair {
+  real: Collector<Int> = Collector.new(first_day),
+  model: Model = Model {},
+  objects: List<ObjectId> = [],
+  links: List<LinkId> = [],
+}
+
+fn Pair.with_objects(count: Int) -> Pair {
+  var pair = Pair {}
+  for _ in 0..count { pair.add() }
+  pair.open_case(0)
+  pair
+}
+
+fn picked(pick: Pick, count: Int) -> Int { count - 1 - Int(pick) % count }
+
+fn Pair.day_of(self, term: Term) -> Int {
+  match term {
+    :days(count) => @model.today + count
+    :indefinite => indefinite
+  }
+}
+
+fn Pair.take_step(edit self, step: Step) {
+  match step {
+    :add => @add()
+    :open_case(pick) => @open_case(picked(pick, @objects.size))
+    :link(from, to, term) => @link(Link {
+      source: picked(from, @objects.size),
+      target: picked(to, @objects.size),
+      expiry: @day_of(term),
+    })
+  }
+
+  @compare()
+}
+
+fn Pair.add(edit self) {
+  @model.objects.add(@objects.size)
+  id = @real.add(@objects.size)
+  expect not @objects.has(id)
+  @objects.push(id)
+}
+
+fn Pair.open_case(edit self, object: Int) {
+  @real.open_case(@objects[object])
+  @model.open_cases.add(object)
+}
+
+fn Pair.link(edit self, link: Link) {
+  (source, target, expiry) = (@objects[link.source], @objects[link.target], expiry_of(link.expiry))
+  if link.expiry < @model.today {
+    expect @real.link(source, target, expiry) fails :in_the_past
+  } else {
+    @model.links[@links.size] = link
+    id = @real.link(source, target, expiry)
+    expect not @links.has(id)
+    @links.push(id)
+  }
+}
+
+fn Pair.compare(self) {
+  expect @real.size == @model.objects.size and @real.today() == date_of(@model.today)
+  last_days = @model.last_days()
+  for object, id in @objects {
+    expect @real.has(id) and @real.get(id) == object
+    expect @real.is_open_case(id) == @model.open_cases.has(object)
+    expect @real.last_day(id) == expiry_of(last_days.get(object) else @model.today)
+  }
+}
+
+test "any steps leave the dates that tracing finds" (steps: List<Step>) {
+  var pair = Pair.with_objects(4)
+  for step in steps { pair.take_step(step) }
+}
+
+// Generated lists are short, so this one builds tangled graphs by a long run of mostly links.
+fn random_step(edit rng: random.Rng) -> Step {
+  (a, b) = (u8(rng.below(16)), u8(rng.below(16)))
+  term: Term = if rng.chance(0.4) { :indefinite } else { :days(rng.between(0, 6)) }
+  match rng.below(100) {
+    0..=3 => :add
+    4..=5 => :open_case(a)
+    else => :link(a, b, term)
+  }
+}
+
+test "a long run leaves the dates that tracing finds" {
+  var rng = random.new(each(0..40)), pair = Pair.with_objects(12)
+  for _ in 0..200 { pair.take_step(random_step(edit rng)) }
+}
