@@ -21,13 +21,15 @@ pub ObjectId is Equal
 pub LinkId is Equal
 
 // Why a call was refused. A call that's refused changes nothing.
-pub type Refusal = no_such_object | in_the_past | full
+pub type Refusal = no_such_object | no_such_link | in_the_past | would_shorten | full
 
 Refusal is Shown {
   fn text(self) -> Text {
     match self {
       :no_such_object => "the object has been freed"
+      :no_such_link => "the link has lapsed or been removed"
       :in_the_past => "the date is before the collector's today"
+      :would_shorten => "the link already lasts longer than that"
       :full => "a collector holds at most {slots.capacity} objects, and as many links"
     }
   }
@@ -68,6 +70,10 @@ pub fn Collector.add_case(edit self, take value: T) -> ObjectId fails Refusal {
 // it.
 pub fn Collector.open_case(edit self, id: ObjectId) fails Refusal { @dates.open_case(@node(id)) }
 
+// Closes a case, if it's open. It's then an ordinary object, which is kept only if a chain from
+// another case reaches it.
+pub fn Collector.close_case(edit self, id: ObjectId) fails Refusal { @dates.close_case(@node(id)) }
+
 // Adds a link from one object to another. Two objects may have any number of links between them.
 pub fn Collector.link(
   edit self,
@@ -78,6 +84,18 @@ pub fn Collector.link(
   link = @dates.add_link(@node(source), @node(target), @day_to_come(expiry)) else fail :full
   @link_id(link)
 }
+
+// Makes a link last longer. An earlier expiry is refused, so that a mistaken date can't lose an
+// object. To shorten a link, add a new one and remove the old.
+pub fn Collector.extend(edit self, id: LinkId, expiry: Expiry) fails Refusal {
+  link = @live_link(id)
+  day = @day_to_come(expiry)
+  if day < @dates.graph.link(link).expiry { fail :would_shorten }
+  @dates.extend_link(link, day)
+}
+
+// Removes a link. An object that's left with no chain is still kept through today.
+pub fn Collector.unlink(edit self, id: LinkId) fails Refusal { @dates.remove_link(@live_link(id)) }
 
 pub fn Collector.has(self, id: ObjectId) -> Bool { @find(id) is not none }
 
@@ -106,6 +124,10 @@ fn Collector.find(self, id: ObjectId) -> NodeIndex? { @dates.graph.nodes.find(id
 
 fn Collector.node(self, id: ObjectId) -> NodeIndex fails Refusal {
   @find(id) else fail :no_such_object
+}
+
+fn Collector.live_link(self, id: LinkId) -> LinkIndex fails Refusal {
+  @dates.graph.links.find(id.handle) else fail :no_such_link
 }
 
 fn Collector.day_to_come(self, expiry: Expiry) -> Day fails Refusal {

@@ -4,7 +4,7 @@
 // day is its best offer, and the link that made it is its *keeper*. Following keepers backward
 // always ends at an open case, which is why a loop can't keep itself.
 import ./calendar { Calendar }
-import ./days { Day, forever }
+import ./days { Day, forever, unreached }
 import ./graph { Graph, LinkIndex, NodeIndex, no_link }
 
 // A day above a link's index, so that one comparison orders two offers.
@@ -19,6 +19,7 @@ pub type Dates {
   // These are empty between calls, and are kept only to reuse their memory.
   offers: Heap<Offer> = Heap(),
   settled: Deque<NodeIndex> = Deque(),
+  loose: List<NodeIndex> = [],
 }
 
 pub fn Dates.new(today: Day) -> Dates {
@@ -43,6 +44,10 @@ pub fn Dates.open_case(edit self, node: NodeIndex) {
   @spread()
 }
 
+pub fn Dates.close_case(edit self, node: NodeIndex) {
+  if @is_open_case(node) { @repair(node) }
+}
+
 // Returns none if there's no room.
 pub fn Dates.add_link(edit self, source: NodeIndex, target: NodeIndex, expiry: Day) -> LinkIndex? {
   require expiry >= @today()
@@ -51,6 +56,20 @@ pub fn Dates.add_link(edit self, source: NodeIndex, target: NodeIndex, expiry: D
   @consider(link, @offer(link))
   @spread()
   link
+}
+
+pub fn Dates.extend_link(edit self, link: LinkIndex, expiry: Day) {
+  require expiry >= @graph.link(link).expiry
+
+  @graph.link(link).expiry = expiry
+  @consider(link, @offer(link))
+  @spread()
+}
+
+pub fn Dates.remove_link(edit self, link: LinkIndex) {
+  target = @graph.link(link).target
+  @graph.remove_link(link)
+  if @graph.node(target).keeper == link { @repair(target) }
 }
 
 inline fn Dates.offer(self, index: LinkIndex) -> Day {
@@ -104,4 +123,50 @@ fn Dates.make_offers(edit self, node: NodeIndex) {
 
 fn Dates.queue_offer(edit self, link: LinkIndex, day: Day) {
   @offers.push((u64(day) << 32) | u64(link), is_better)
+}
+
+// Works out new days for a node that has lost what kept it, and for all that it kept in turn. They
+// all forget their days first, and are *loose*, so that none can borrow a day back from the others.
+fn Dates.repair(edit self, first: NodeIndex) {
+  @loosen(first)
+  var done = 0
+  while done < @loose.size {
+    @loosen_those_kept_by(@loose[done])
+    done += 1
+  }
+
+  for at in 0..@loose.size { @queue_best_offer(@loose[at]) }
+  @spread()
+
+  for node in @loose {
+    if @graph.node(node).last_day == unreached { @nodes_due.file(u32(node), @nodes_due.today) }
+  }
+
+  @loose.clear()
+}
+
+fn Dates.loosen(edit self, node: NodeIndex) {
+  @graph.node(node).last_day = unreached
+  @graph.node(node).keeper = no_link
+  @loose.push(node)
+}
+
+fn Dates.loosen_those_kept_by(edit self, node: NodeIndex) {
+  var index = @graph.node(node).first_out
+  while index != no_link {
+    link = @graph.link(index)
+    if @graph.node(link.target).keeper == index { @loosen(link.target) }
+    index = link.next_out
+  }
+}
+
+fn Dates.queue_best_offer(edit self, node: NodeIndex) {
+  var best = no_link, best_day = unreached, link = @graph.node(node).first_in
+  while link != no_link {
+    day = @offer(link)
+    if day > best_day { (best, best_day) = (link, day) }
+    link = @graph.link(link).next_in
+  }
+
+  if best != no_link { @queue_offer(best, best_day) }
 }

@@ -19,7 +19,13 @@ type Pick = u8
 type Term = days(Soon) | indefinite
 type Soon = Int where -1 <= it <= 6
 
-type Step = add | open_case(Pick) | link(Pick, Pick, Term)
+type Step =
+  | add
+  | open_case(Pick)
+  | close_case(Pick)
+  | link(Pick, Pick, Term)
+  | extend(Pick, Term)
+  | unlink(Pick)
 
 // An object's value is its number.
 type Pair {
@@ -49,11 +55,13 @@ fn Pair.take_step(edit self, step: Step) {
   match step {
     :add => @add()
     :open_case(pick) => @open_case(picked(pick, @objects.size))
-    :link(from, to, term) => @link(Link {
-      source: picked(from, @objects.size),
-      target: picked(to, @objects.size),
-      expiry: @day_of(term),
-    })
+    :close_case(pick) => @close_case(picked(pick, @objects.size))
+    :link(from, to, term) => {
+      (source, target) = (picked(from, @objects.size), picked(to, @objects.size))
+      @link(Link { source, target, expiry: @day_of(term) })
+    }
+    :extend(pick, term) => if @links.size > 0 { @extend(picked(pick, @links.size), @day_of(term)) }
+    :unlink(pick) => if @links.size > 0 { @unlink(picked(pick, @links.size)) }
   }
 
   @compare()
@@ -71,6 +79,11 @@ fn Pair.open_case(edit self, object: Int) {
   @model.open_cases.add(object)
 }
 
+fn Pair.close_case(edit self, object: Int) {
+  @real.close_case(@objects[object])
+  _ = @model.open_cases.swap_remove(object)
+}
+
 fn Pair.link(edit self, link: Link) {
   (source, target, expiry) = (@objects[link.source], @objects[link.target], expiry_of(link.expiry))
   if link.expiry < @model.today {
@@ -80,6 +93,28 @@ fn Pair.link(edit self, link: Link) {
     id = @real.link(source, target, expiry)
     expect not @links.has(id)
     @links.push(id)
+  }
+}
+
+fn Pair.extend(edit self, link: Int, day: Int) {
+  (id, expiry) = (@links[link], expiry_of(day))
+  if not @model.links.has(link) {
+    expect @real.extend(id, expiry) fails :no_such_link
+  } else if day < @model.today {
+    expect @real.extend(id, expiry) fails :in_the_past
+  } else if day < @model.links[link].expiry {
+    expect @real.extend(id, expiry) fails :would_shorten
+  } else {
+    @real.extend(id, expiry)
+    @model.links[link].expiry = day
+  }
+}
+
+fn Pair.unlink(edit self, link: Int) {
+  if @model.links.swap_remove(link) is none {
+    expect @real.unlink(@links[link]) fails :no_such_link
+  } else {
+    @real.unlink(@links[link])
   }
 }
 
@@ -104,7 +139,10 @@ fn random_step(edit rng: random.Rng) -> Step {
   term: Term = if rng.chance(0.4) { :indefinite } else { :days(rng.between(0, 6)) }
   match rng.below(100) {
     0..=3 => :add
-    4..=5 => :open_case(a)
+    4..=8 => :open_case(a)
+    9..=20 => :close_case(a)
+    21..=30 => :extend(u8(rng.below(40)), term)
+    31..=60 => :unlink(u8(rng.below(40)))
     else => :link(a, b, term)
   }
 }
