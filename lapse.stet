@@ -35,6 +35,9 @@ Refusal is Shown {
   }
 }
 
+// An object that the calendar has freed, and the last day on which it was kept.
+pub data Freed<T: Owned> { id: ObjectId, value: T, last_day: Date }
+
 // Holds objects of type T, and the links between them.
 pub type Collector<T: Owned> {
   dates: Dates,
@@ -96,6 +99,25 @@ pub fn Collector.extend(edit self, id: LinkId, expiry: Expiry) fails Refusal {
 
 // Removes a link. An object that's left with no chain is still kept through today.
 pub fn Collector.unlink(edit self, id: LinkId) fails Refusal { @dates.remove_link(@live_link(id)) }
+
+// Moves the calendar to a date. It frees every object whose last day was before that date, and
+// returns them, earliest first. Links that have lapsed go too, as do the freed objects' links.
+pub fn Collector.advance(edit self, to: Date) -> List<Freed<T>> fails Refusal {
+  var freed = List<Freed<T>>()
+  @dates.advance(@day_to_come(:through(to)), (before, node, last_day) => {
+    value = @values[Int(node)].take() else panic("every node has a value")
+    id = ObjectId { handle: before.nodes.handle(node) }
+    freed.push(Freed { id, value, last_day: last_day.date() })
+  })
+
+  @size -= freed.size
+  freed
+}
+
+// Lists the objects that advancing to a date would free if nothing changed, earliest first.
+pub fn Collector.due_before(self, date: Date) -> List<ObjectId> {
+  @dates.nodes_due.due_before(days.from_date(date)).map(item => @object_id(NodeIndex(item)))
+}
 
 pub fn Collector.has(self, id: ObjectId) -> Bool { @find(id) is not none }
 

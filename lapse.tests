@@ -77,3 +77,89 @@ test "two cases that refer to each other are kept only while one is open" {
   store.close_case(appeal)
   expect store.last_day(audit) == through(8) and store.last_day(appeal) == through(8)
 }
+
+fn Collector.free_before(edit self, day: Int) -> List<T> {
+  var values = List<T>()
+  for freed in take @advance(january(day)) { values.push(take freed.value) }
+  values
+}
+
+test "an object is kept on its last day, and freed on the next" {
+  var store = new_store()
+  audit = store.add_case("audit")
+  receipt = store.add("receipt")
+  hold = store.link(audit, receipt, through(10))
+  expect store.free_before(10) == [] and store.has(receipt)
+  expect store.due_before(january(11)) == [receipt]
+  expect store.advance(january(11))
+    == [Freed { id: receipt, value: "receipt", last_day: january(10) }]
+
+  // These take the freed slots, and the old ids mustn't find them.
+  store.link(audit, store.add("invoice"), :indefinite)
+  expect store.get(receipt) is none and store.last_day(receipt) is none
+  expect store.link(audit, receipt, :indefinite) fails :no_such_object
+  expect store.unlink(hold) fails :no_such_link
+}
+
+test "a loop of indefinite links is freed when the link into it lapses" {
+  var store = new_store()
+  audit = store.add_case("audit")
+  letter = store.add("letter")
+  reply = store.add("reply")
+  store.link(audit, letter, through(10))
+  store.link(letter, letter, :indefinite)
+  store.link(letter, reply, :indefinite)
+  store.link(reply, letter, :indefinite)
+  expect store.free_before(11).sorted() == ["letter", "reply"]
+}
+
+test "an object that loses its chain can be saved until the day ends" {
+  var store = new_store()
+  audit = store.add_case("audit")
+  receipt = store.add("receipt")
+  _ = store.add("stray")
+  store.unlink(store.link(audit, receipt, :indefinite))
+  expect store.free_before(8) == []
+  store.link(audit, receipt, through(9))
+  expect store.free_before(9) == ["stray"]
+}
+
+test "the calendar can't go back" {
+  var store = new_store()
+  expect store.advance(january(7)) fails :in_the_past
+  expect store.today() == january(8)
+}
+
+test "the calendar runs from the first date to the last" {
+  first = Date { year: 0, month: 1, day: 1 }
+  last = Date { year: 9999, month: 12, day: 31 }
+  var store = Collector<Text>.new(first)
+  audit = store.add_case("audit")
+  deed = store.add("deed")
+  store.link(audit, deed, :through(last))
+  store.link(audit, store.add("note"), :through(first))
+  expect store.advance(last).map(freed => freed.last_day) == [first]
+  expect store.last_day(deed) == :through(last) and store.last_day(audit) == :indefinite
+}
+
+unique type Original { number: Int }
+
+test "a value that can't be copied is handed back when it's freed" {
+  var store = Collector<Original>.new(january(8))
+  _ = store.add(Original { number: 7 })
+  expect store.free_before(9).map(original => original.number) == [7]
+}
+
+test "a steady turnover reuses the same slots" {
+  var store = new_store(), link_slots = Set<LinkIndex>()
+  audit = store.add_case("audit")
+  for day in 8..31 {
+    link_slots.add(store.live_link(store.link(audit, store.add("note"), through(day))))
+
+    // Nothing is freed when this one lapses, so only the calendar can remove it.
+    link_slots.add(store.live_link(store.link(audit, audit, through(day))))
+    expect store.free_before(day + 1) == ["note"]
+  }
+
+  expect store.values.size == 2 and link_slots.size == 2
+}

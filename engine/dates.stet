@@ -14,8 +14,9 @@ fn is_better(a: Offer, b: Offer) -> Bool { a > b }
 
 pub type Dates {
   pub readonly graph: Graph,
-  // Each node is filed under its last day.
+  // Each node is filed under its last day, and each link under its expiry.
   pub readonly nodes_due: Calendar,
+  links_due: Calendar,
   // These are empty between calls, and are kept only to reuse their memory.
   offers: Heap<Offer> = Heap(),
   settled: Deque<NodeIndex> = Deque(),
@@ -23,7 +24,7 @@ pub type Dates {
 }
 
 pub fn Dates.new(today: Day) -> Dates {
-  Dates { graph: Graph.new(), nodes_due: Calendar.new(today) }
+  Dates { graph: Graph.new(), nodes_due: Calendar.new(today), links_due: Calendar.new(today) }
 }
 
 pub fn Dates.today(self) -> Day { @nodes_due.today }
@@ -53,8 +54,7 @@ pub fn Dates.add_link(edit self, source: NodeIndex, target: NodeIndex, expiry: D
   require expiry >= @today()
 
   link = try @graph.add_link(source, target, expiry)
-  @consider(link, @offer(link))
-  @spread()
+  @take_effect(link)
   link
 }
 
@@ -62,14 +62,43 @@ pub fn Dates.extend_link(edit self, link: LinkIndex, expiry: Day) {
   require expiry >= @graph.link(link).expiry
 
   @graph.link(link).expiry = expiry
-  @consider(link, @offer(link))
-  @spread()
+  @take_effect(link)
 }
 
 pub fn Dates.remove_link(edit self, link: LinkIndex) {
   target = @graph.link(link).target
-  @graph.remove_link(link)
+  @discard_link(link)
   if @graph.node(target).keeper == link { @repair(target) }
+}
+
+// Moves on to a day, and frees the nodes whose last day was before it, earliest first. Each is
+// shown to `on_free`, with that last day, while it's still in the graph.
+//
+// No date has to be worked out again. The whole chain of a node that stays lasts at least as long
+// as the node does, so none of it is removed here.
+pub fn Dates.advance(edit self, to: Day, on_free: fn(Graph, NodeIndex, Day)) {
+  for link in @links_due.advance(to) { @graph.remove_link(LinkIndex(link)) }
+
+  left = @today()
+  for item in @nodes_due.advance(to) {
+    node = NodeIndex(item)
+    on_free(@graph, node, max(@graph.node(node).last_day, left))
+    while @graph.node(node).first_out != no_link { @discard_link(@graph.node(node).first_out) }
+    while @graph.node(node).first_in != no_link { @discard_link(@graph.node(node).first_in) }
+    @graph.remove_node(node)
+  }
+}
+
+fn Dates.discard_link(edit self, link: LinkIndex) {
+  @links_due.unfile(u32(link))
+  @graph.remove_link(link)
+}
+
+// Files a link that's new or has been extended, and passes on what it now offers.
+fn Dates.take_effect(edit self, link: LinkIndex) {
+  @links_due.file(u32(link), @graph.link(link).expiry)
+  @consider(link, @offer(link))
+  @spread()
 }
 
 inline fn Dates.offer(self, index: LinkIndex) -> Day {

@@ -13,7 +13,7 @@ fn expiry_of(day: Int) -> Expiry {
 }
 
 // Picks an object or a link, counting back from the newest. It may pick one that's gone.
-type Pick = u8
+type Pick = Size
 
 // With so few dates, chains often tie.
 type Term = days(Soon) | indefinite
@@ -26,6 +26,7 @@ type Step =
   | link(Pick, Pick, Term)
   | extend(Pick, Term)
   | unlink(Pick)
+  | advance(Soon)
 
 // An object's value is its number.
 type Pair {
@@ -42,7 +43,7 @@ fn Pair.with_objects(count: Int) -> Pair {
   pair
 }
 
-fn picked(pick: Pick, count: Int) -> Int { count - 1 - Int(pick) % count }
+fn picked(pick: Pick, count: Int) -> Int { count - 1 - pick % count }
 
 fn Pair.day_of(self, term: Term) -> Int {
   match term {
@@ -62,6 +63,7 @@ fn Pair.take_step(edit self, step: Step) {
     }
     :extend(pick, term) => if @links.size > 0 { @extend(picked(pick, @links.size), @day_of(term)) }
     :unlink(pick) => if @links.size > 0 { @unlink(picked(pick, @links.size)) }
+    :advance(count) => @advance(@model.today + count)
   }
 
   @compare()
@@ -75,18 +77,28 @@ fn Pair.add(edit self) {
 }
 
 fn Pair.open_case(edit self, object: Int) {
-  @real.open_case(@objects[object])
-  @model.open_cases.add(object)
+  if not @model.objects.has(object) {
+    expect @real.open_case(@objects[object]) fails :no_such_object
+  } else {
+    @real.open_case(@objects[object])
+    @model.open_cases.add(object)
+  }
 }
 
 fn Pair.close_case(edit self, object: Int) {
-  @real.close_case(@objects[object])
-  _ = @model.open_cases.swap_remove(object)
+  if not @model.objects.has(object) {
+    expect @real.close_case(@objects[object]) fails :no_such_object
+  } else {
+    @real.close_case(@objects[object])
+    _ = @model.open_cases.swap_remove(object)
+  }
 }
 
 fn Pair.link(edit self, link: Link) {
   (source, target, expiry) = (@objects[link.source], @objects[link.target], expiry_of(link.expiry))
-  if link.expiry < @model.today {
+  if not (@model.objects.has(link.source) and @model.objects.has(link.target)) {
+    expect @real.link(source, target, expiry) fails :no_such_object
+  } else if link.expiry < @model.today {
     expect @real.link(source, target, expiry) fails :in_the_past
   } else {
     @model.links[@links.size] = link
@@ -118,12 +130,34 @@ fn Pair.unlink(edit self, link: Int) {
   }
 }
 
+fn Pair.advance(edit self, day: Int) {
+  foretold = @real.due_before(date_of(day))
+  if day < @model.today {
+    expect foretold.is_empty()
+    expect @real.advance(date_of(day)) fails :in_the_past
+    return
+  }
+
+  freed = @real.advance(date_of(day))
+  expected = @model.advance(day).map(((object, last)) => (object, date_of(last)))
+  expect freed.map(each => (each.value, each.last_day)).sorted() == expected.sorted()
+  expect freed.map(each => each.last_day).is_sorted()
+  expect freed.all(each => each.id == @objects[each.value])
+  expect freed.map(each => each.id) == foretold
+}
+
 fn Pair.compare(self) {
   expect @real.size == @model.objects.size and @real.today() == date_of(@model.today)
   last_days = @model.last_days()
   for object, id in @objects {
-    expect @real.has(id) and @real.get(id) == object
+    expect @real.has(id) == @model.objects.has(object)
     expect @real.is_open_case(id) == @model.open_cases.has(object)
+    if not @model.objects.has(object) {
+      expect @real.get(id) is none and @real.last_day(id) is none
+      continue
+    }
+
+    expect @real.get(id) == object
     expect @real.last_day(id) == expiry_of(last_days.get(object) else @model.today)
   }
 }
@@ -133,21 +167,30 @@ test "any steps leave the dates that tracing finds" (steps: List<Step>) {
   for step in steps { pair.take_step(step) }
 }
 
-// Generated lists are short, so this one builds tangled graphs by a long run of mostly links.
-fn random_step(edit rng: random.Rng) -> Step {
-  (a, b) = (u8(rng.below(16)), u8(rng.below(16)))
-  term: Term = if rng.chance(0.4) { :indefinite } else { :days(rng.between(0, 6)) }
+// Generated lists are short, so a long run builds the tangled graphs. It picks only what's still
+// there, and holds about `size` objects with two or three links each.
+fn Pair.random_step(self, edit rng: random.Rng, size: Int) -> Step {
+  if @model.objects.size < size { return :add }
+  objects = @model.objects.keys().map(object => @objects.size - 1 - object)
+  (a, b) = (objects[rng.below(objects.size)], objects[rng.below(objects.size)])
+  term: Term = if rng.chance(0.5) { :indefinite } else { :days(rng.between(0, 6)) }
+  if @model.open_cases.is_empty() { return :open_case(a) }
+  if @model.links.size < 2 * size { return :link(a, b, term) }
+
+  link = @links.size - 1 - @model.links.keys()[rng.below(@model.links.size)]
+  cases = @model.open_cases.keys()
   match rng.below(100) {
-    0..=3 => :add
-    4..=8 => :open_case(a)
-    9..=20 => :close_case(a)
-    21..=30 => :extend(u8(rng.below(40)), term)
-    31..=60 => :unlink(u8(rng.below(40)))
+    0..=3 => :advance(rng.between(0, 2))
+    4..=9 => :open_case(a)
+    10..=19 => :close_case(@objects.size - 1 - cases[rng.below(cases.size)])
+    20..=29 => :extend(link, term)
+    30..=59 => :unlink(link)
     else => :link(a, b, term)
   }
 }
 
 test "a long run leaves the dates that tracing finds" {
-  var rng = random.new(each(0..40)), pair = Pair.with_objects(12)
-  for _ in 0..200 { pair.take_step(random_step(edit rng)) }
+  var rng = random.new(each(0..20)), pair = Pair {}
+  size = each(5, 20)
+  for _ in 0..400 { pair.take_step(pair.random_step(edit rng, size)) }
 }

@@ -37,3 +37,20 @@ pub fn Model.last_days(self) -> Map<Int, Int> {
 
   last
 }
+
+// Passes the days one at a time, and returns each object that's freed with its last day.
+pub fn Model.advance(edit self, to: Int) -> List<(Int, Int)> {
+  var freed = List<(Int, Int)>()
+  while @today < to {
+    kept = @reached_on(@today + 1)
+    for object in @objects.difference(kept) { freed.push((object, @today)) }
+    @today += 1
+    @objects = kept
+    today = @today
+    @links.retain(
+      (_, link) => link.expiry >= today and kept.has(link.source) and kept.has(link.target)
+    )
+  }
+
+  freed
+}
