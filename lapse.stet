@@ -35,6 +35,13 @@ Refusal is Shown {
   }
 }
 
+// A link as it stood when it was looked up.
+pub data Link { id: LinkId, source: ObjectId, target: ObjectId, expiry: Expiry }
+
+// Why an object is kept. The links lead from the open case to the object, and the earliest of their
+// expiries is its last day. If the object is an open case itself, there are no links.
+pub data Chain { open_case: ObjectId, links: List<Link> }
+
 // An object that the calendar has freed, and the last day on which it was kept.
 pub data Freed<T: Owned> { id: ObjectId, value: T, last_day: Date }
 
@@ -132,6 +139,42 @@ pub fn Collector.is_open_case(self, id: ObjectId) -> Bool {
 pub fn Collector.last_day(self, id: ObjectId) -> Expiry? {
   node = try @find(id)
   max(@dates.graph.node(node).last_day, @dates.today()).expiry()
+}
+
+// Returns the chain that keeps an object longest, or one of them if there's a tie. Returns none if
+// the object has been freed, or has no chain and so will be freed when the calendar next moves.
+pub fn Collector.chain(self, id: ObjectId) -> Chain? {
+  node = try @find(id)
+  if @dates.graph.node(node).last_day == days.unreached { return none }
+  links = @dates.chain(node).map(link => @describe(link))
+  Chain { open_case: links.first()?.source else id, links }
+}
+
+// Returns none if the link has lapsed or been removed, or one of its ends has been freed.
+pub fn Collector.get_link(self, id: LinkId) -> Link? {
+  @describe(try @dates.graph.links.find(id.handle))
+}
+
+// Lists the links that leave an object, newest first. A freed object has none.
+pub fn Collector.links_from(self, id: ObjectId) -> List<Link> {
+  node = @find(id) else return []
+  @dates.graph.outgoing(node).map(link => @describe(link))
+}
+
+// Lists the links that lead to an object, newest first. A freed object has none.
+pub fn Collector.links_to(self, id: ObjectId) -> List<Link> {
+  node = @find(id) else return []
+  @dates.graph.incoming(node).map(link => @describe(link))
+}
+
+fn Collector.describe(self, index: LinkIndex) -> Link {
+  link = @dates.graph.link(index)
+  Link {
+    id: @link_id(index),
+    source: @object_id(link.source),
+    target: @object_id(link.target),
+    expiry: link.expiry.expiry(),
+  }
 }
 
 fn Collector.object_id(self, node: NodeIndex) -> ObjectId {

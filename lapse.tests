@@ -163,3 +163,23 @@ test "a steady turnover reuses the same slots" {
 
   expect store.values.size == 2 and link_slots.size == 2
 }
+
+test "an object shows its best chain, and not its shortest" {
+  var store = new_store()
+  audit = store.add_case("audit")
+  appeal = store.add_case("appeal")
+  folder = store.add("folder")
+  receipt = store.add("receipt")
+  expect store.chain(receipt) is none
+
+  store.link(audit, receipt, through(10))
+  first = store.link(appeal, folder, through(20))
+  second = store.link(folder, receipt, :indefinite)
+  links: List<Link> = [
+    Link { id: first, source: appeal, target: folder, expiry: through(20) },
+    Link { id: second, source: folder, target: receipt, expiry: :indefinite },
+  ]
+
+  expect store.chain(receipt) == Chain { open_case: appeal, links }
+  expect store.chain(appeal) == Chain { open_case: appeal, links: [] }
+}

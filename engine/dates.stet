@@ -33,6 +33,13 @@ pub fn Dates.is_open_case(self, node: NodeIndex) -> Bool {
   @graph.node(node).last_day == forever and @graph.node(node).keeper == no_link
 }
 
+// Returns the links of a node's best chain, from the open case onward.
+pub fn Dates.chain(self, node: NodeIndex) -> List<LinkIndex> {
+  var links = @graph.follow(@graph.node(node).keeper, link => @graph.node(link.source).keeper)
+  links.reverse()
+  links
+}
+
 // Adds a node that nothing reaches yet, or returns none if there's no room.
 pub fn Dates.add_node(edit self) -> NodeIndex? {
   node = try @graph.add_node()

@@ -149,8 +149,13 @@ fn Pair.advance(edit self, day: Int) {
 fn Pair.compare(self) {
   expect @real.size == @model.objects.size and @real.today() == date_of(@model.today)
   last_days = @model.last_days()
+  links = @model.links.keys().sorted().reversed().map(link => @described(link))
+  expect @links.reversed().filter_map(id => @real.get_link(id)) == links
   for object, id in @objects {
     expect @real.has(id) == @model.objects.has(object)
+    @compare_chain(object, last_days.get(object))
+    expect @real.links_from(id) == links.filter(link => link.source == id)
+    expect @real.links_to(id) == links.filter(link => link.target == id)
     expect @real.is_open_case(id) == @model.open_cases.has(object)
     if not @model.objects.has(object) {
       expect @real.get(id) is none and @real.last_day(id) is none
@@ -159,6 +164,34 @@ fn Pair.compare(self) {
 
     expect @real.get(id) == object
     expect @real.last_day(id) == expiry_of(last_days.get(object) else @model.today)
+  }
+}
+
+// Chains may tie, so this accepts any that's real and lasts until the right day.
+fn Pair.compare_chain(self, object: Int, last_day: Int?) {
+  shown = @real.chain(@objects[object])
+  expect (shown is none) == (last_day is none)
+  chain = shown else return
+
+  var at = @objects.find(chain.open_case) else panic("the case was added"), earliest = indefinite
+  expect @model.open_cases.has(at)
+  for link in chain.links {
+    number = @links.find(link.id) else panic("the link was added")
+    expect link == @described(number) and @model.links[number].source == at
+    at = @model.links[number].target
+    earliest = min(earliest, @model.links[number].expiry)
+  }
+
+  expect at == object and earliest == last_day
+}
+
+fn Pair.described(self, number: Int) -> lapse.Link {
+  Link { source, target, expiry } = @model.links[number]
+  lapse.Link {
+    id: @links[number],
+    source: @objects[source],
+    target: @objects[target],
+    expiry: expiry_of(expiry),
   }
 }
 
