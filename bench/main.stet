@@ -1,0 +1,134 @@
+// Times the collector on stores of a million objects, some ordinary and some awkward.
+import lapse { Collector, Expiry, LinkId, ObjectId }
+import random
+import time { Date }
+
+const size = 1_000_000
+const start = Date { year: 2027, month: 1, day: 1 }
+const ten_years = 3653
+
+fn after(days: Int) -> Date {
+  start.plus_days(days) else panic("that's only a few years away")
+}
+
+fn random_expiry(edit rng: random.Rng) -> Expiry {
+  if rng.chance(0.3) { :indefinite } else { :through(after(rng.below(ten_years))) }
+}
+
+fn timed<E>(name: Str, count: Int, unit: Str, work: fn() fails E) fails E {
+  began = Clock.monotonic()
+  work()
+  micros = (Clock.monotonic() - began).micros()
+  each = (micros * 1000 / count).with_commas()
+  Console.print(
+    "  {name.pad_end(44)}{"{micros / 1000}".pad_start(6)} ms {each.pad_start(9)} ns {unit}"
+  )
+}
+
+// Links join random objects, so there are loops everywhere and nearly every step misses the cache.
+fn tangle() {
+  Console.print("A random tangle, with 1,000 cases and three links for each object")
+  var rng = random.new(1), store = Collector<Int>.new(start)
+  var objects = List<ObjectId>(), links = List<LinkId>()
+  timed("add objects", size, "each", () => {
+    for n in 0..size {
+      objects.push(if n < 1000 { store.add_case(n) } else { store.add(n) })
+    }
+  })
+
+  timed("add links", 3 * size, "each", () => {
+    for _ in 0..3 * size {
+      (source, target) = (objects[rng.below(size)], objects[rng.below(size)])
+      links.push(store.link(source, target, random_expiry(edit rng)))
+    }
+  })
+
+  rng.shuffle(edit links)
+  timed("extend links", size / 10, "each", () => {
+    for link in links.last_items(size / 10) { store.extend(link, :indefinite) }
+  })
+
+  timed("remove links", size / 2, "each", () => {
+    for link in links.first_items(size / 2) { store.unlink(link) }
+  })
+
+  timed("close cases", 500, "each", () => {
+    for id in objects.first_items(500) { store.close_case(id) }
+  })
+
+  timed("advance ten years, a day at a time", size, "an object", () => {
+    for day in 1..=ten_years { _ = store.advance(after(day)) }
+  })
+}
+
+// Each case has a folder of eight attachments, and they all refer to one form.
+fn office() {
+  Console.print("An office, with 100,000 cases that share a form")
+  var rng = random.new(2), store = Collector<Int>.new(start), cases = List<ObjectId>()
+  form = store.add(0)
+  timed("add objects and their links", size, "an object", () => {
+    for n in 0..size / 10 {
+      (case, folder) = (store.add_case(n), store.add(n))
+      cases.push(case)
+      store.link(case, form, :indefinite)
+      store.link(case, folder, random_expiry(edit rng))
+      for _ in 0..8 { store.link(folder, store.add(n), random_expiry(edit rng)) }
+    }
+  })
+
+  timed("close every case, newest first", cases.size, "each", () => {
+    for id in reverse cases { store.close_case(id) }
+  })
+
+  timed("free everything", size, "an object", () => { _ = store.advance(after(1)) })
+}
+
+fn one_large_folder() {
+  Console.print("One folder that holds everything")
+  var store = Collector<Int>.new(start)
+  (case, folder) = (store.add_case(0), store.add(0))
+  var hold = store.link(case, folder, :through(after(1)))
+  for n in 0..size { store.link(folder, store.add(n), :indefinite) }
+  timed("extend its link", size, "a date", () => store.extend(hold, :indefinite))
+
+  timed("move it a level deeper, which changes no date", 10, "each", () => {
+    var parent = case
+    for n in 0..10 {
+      shelf = store.add(n)
+      store.link(parent, shelf, :indefinite)
+      store.unlink(replace(edit hold, store.link(shelf, folder, :indefinite)))
+      parent = shelf
+    }
+  })
+
+  store.link(case, folder, :through(after(5)))
+  timed("fall back on a shorter link", size, "a date", () => store.unlink(hold))
+}
+
+fn one_long_chain() {
+  Console.print("One chain through everything")
+  var store = Collector<Int>.new(start), links = List<LinkId>()
+  var objects: List<ObjectId> = [store.add_case(0)]
+  for n in 0..size {
+    objects.push(store.add(n))
+    links.push(store.link(objects[n], objects[n + 1], :indefinite))
+  }
+
+  timed("replace a link, which changes no date", 100, "each", () => {
+    for n in 0..size by size / 100 {
+      store.link(objects[n], objects[n + 1], :indefinite)
+      store.unlink(links[n])
+    }
+  })
+
+  timed("show the chain", size, "a link", () => {
+    if store.chain(objects[size])?.links.size != size { panic("the chain has every link") }
+  })
+}
+
+fn main() {
+  tangle()
+  office()
+  one_large_folder()
+  one_long_chain()
+}
