@@ -3,12 +3,20 @@
 // A link *offers* its target the earlier of its own expiry and its source's last day. A node's last
 // day is its best offer, and the link that made it is its *keeper*. Following keepers backward
 // always ends at an open case, which is why a loop can't keep itself.
+part repair
+
 import ./calendar { Calendar }
 import ./days { Day, forever, unreached }
 import ./graph { Graph, LinkIndex, NodeIndex, no_link }
 
 // A day above a link's index, so that one comparison orders two offers.
 type Offer = u64
+
+fn pack_offer(link: LinkIndex, day: Day) -> Offer { (u64(day) << 32) | u64(link) }
+
+fn offered_link(offer: Offer) -> LinkIndex { LinkIndex.wrap(offer) }
+
+fn offered_day(offer: Offer) -> Day { Day(offer >> 32) }
 
 fn is_better(a: Offer, b: Offer) -> Bool { a > b }
 
@@ -17,10 +25,11 @@ pub type Dates {
   // Each node is filed under its last day, and each link under its expiry.
   pub readonly nodes_due: Calendar,
   links_due: Calendar,
-  // These are empty between calls, and are kept only to reuse their memory.
+  // The rest is an update's working space, which is kept only to reuse its memory.
   offers: Heap<Offer> = Heap(),
   settled: Deque<NodeIndex> = Deque(),
   loose: List<NodeIndex> = [],
+  doubts: Heap<Offer> = Heap(),
 }
 
 pub fn Dates.new(today: Day) -> Dates {
@@ -133,11 +142,17 @@ fn Dates.settle(edit self, index: NodeIndex, day: Day, keeper: LinkIndex) {
 
 // Passes later days on to all that they reach. This is Dijkstra's algorithm for widest paths: the
 // best offer is always taken first, so no node is settled twice.
-fn Dates.spread(edit self) {
+// Offers of `floor` or earlier are left waiting.
+fn Dates.spread(edit self, floor: Day = unreached) {
   loop {
     while @settled.pop_front() is some(node) { @make_offers(node) }
-    offer = @offers.pop(is_better) else return
-    @consider(LinkIndex.wrap(offer), Day(offer >> 32))
+    best = @offers.peek() else return
+    (link, day) = (offered_link(best), offered_day(best))
+    if day <= floor { return }
+    @offers.pop(is_better)
+
+    // A repair may have taken the source's day away while the offer waited.
+    if @offer(link) == day { @consider(link, day) }
   }
 }
 
@@ -158,51 +173,5 @@ fn Dates.make_offers(edit self, node: NodeIndex) {
 }
 
 fn Dates.queue_offer(edit self, link: LinkIndex, day: Day) {
-  @offers.push((u64(day) << 32) | u64(link), is_better)
-}
-
-// Works out new days for a node that has lost what kept it, and for all that it kept in turn. They
-// all forget their days first, and are *loose*, so that none can borrow a day back from the others.
-fn Dates.repair(edit self, first: NodeIndex) {
-  @loosen(first)
-  var done = 0
-  while done < @loose.size {
-    @loosen_those_kept_by(@loose[done])
-    done += 1
-  }
-
-  for at in 0..@loose.size { @queue_best_offer(@loose[at]) }
-  @spread()
-
-  for node in @loose {
-    if @graph.node(node).last_day == unreached { @nodes_due.file(u32(node), @nodes_due.today) }
-  }
-
-  @loose.clear()
-}
-
-fn Dates.loosen(edit self, node: NodeIndex) {
-  @graph.node(node).last_day = unreached
-  @graph.node(node).keeper = no_link
-  @loose.push(node)
-}
-
-fn Dates.loosen_those_kept_by(edit self, node: NodeIndex) {
-  var index = @graph.node(node).first_out
-  while index != no_link {
-    link = @graph.link(index)
-    if @graph.node(link.target).keeper == index { @loosen(link.target) }
-    index = link.next_out
-  }
-}
-
-fn Dates.queue_best_offer(edit self, node: NodeIndex) {
-  var best = no_link, best_day = unreached, link = @graph.node(node).first_in
-  while link != no_link {
-    day = @offer(link)
-    if day > best_day { (best, best_day) = (link, day) }
-    link = @graph.link(link).next_in
-  }
-
-  if best != no_link { @queue_offer(best, best_day) }
+  @offers.push(pack_offer(link, day), is_better)
 }

@@ -1,0 +1,87 @@
+// Works out new days after a node has lost what kept it.
+//
+// The node forgets its day and becomes *loose*, and so does each node that had that same day from
+// it. Only then do they look for offers, so none can borrow its old day back from the others.
+//
+// A node that they kept until an earlier day is only *in doubt*. Days are dealt with from the
+// latest down, so by the time that its own day comes up, its keeper may be good again. Then nothing
+// behind it is visited at all.
+part of dates
+
+fn Dates.repair(edit self, first: NodeIndex) {
+  var day = @graph.node(first).last_day, done = 0
+  @loose.clear()
+  @loosen(first)
+  while day != unreached {
+    start = done
+    while done < @loose.size {
+      @check_those_kept_by(@loose[done], day)
+      done += 1
+    }
+
+    for at in start..done { @queue_offers_to(@loose[at], day) }
+
+    // An offer for the next day in doubt has to wait, as it may come from a node that's in doubt.
+    day = @next_day_in_doubt()
+    @spread(floor: day)
+    @resolve_doubts(day)
+  }
+
+  for node in @loose {
+    if @graph.node(node).last_day == unreached { @nodes_due.file(u32(node), @nodes_due.today) }
+  }
+}
+
+fn Dates.loosen(edit self, node: NodeIndex) {
+  @graph.node(node).last_day = unreached
+  @graph.node(node).keeper = no_link
+  @loose.push(node)
+}
+
+// `old_day` is the day that the loose node had.
+fn Dates.check_those_kept_by(edit self, node: NodeIndex, old_day: Day) {
+  var index = @graph.node(node).first_out
+  while index != no_link {
+    link = @graph.link(index)
+    if @graph.node(link.target).keeper == index {
+      if link.expiry < old_day {
+        @doubts.push(pack_offer(index, link.expiry), is_better)
+      } else {
+        @loosen(link.target)
+      }
+    }
+
+    index = link.next_out
+  }
+}
+
+fn Dates.next_day_in_doubt(self) -> Day { @doubts.peek().map(offered_day) else unreached }
+
+fn Dates.resolve_doubts(edit self, day: Day) {
+  while @doubts.peek() is some(doubt) and offered_day(doubt) == day {
+    keeper = offered_link(doubt)
+    @doubts.pop(is_better)
+    if @offer(keeper) < day { @loosen(@graph.link(keeper).target) }
+  }
+}
+
+// A source whose day is `final_from` or later won't lose it, so only the best of their offers is
+// needed. Any other source may still come loose.
+fn Dates.queue_offers_to(edit self, node: NodeIndex, final_from: Day) {
+  var best = no_link, best_day = unreached, index = @graph.node(node).first_in
+  while index != no_link {
+    link = @graph.link(index)
+    day = @offer(index)
+    if day > best_day {
+      if @graph.node(link.source).last_day >= final_from {
+        (best, best_day) = (index, day)
+      } else {
+        @queue_offer(index, day)
+      }
+    }
+
+    index = link.next_in
+  }
+
+  if best != no_link { @queue_offer(best, best_day) }
+}
