@@ -3,7 +3,7 @@
 // A link *offers* its target the earlier of its own expiry and its source's last day. A node's last
 // day is its best offer, and the link that made it is its *keeper*. Following keepers backward
 // always ends at an open case, which is why a loop can't keep itself.
-part repair
+part repair, spares
 
 import ./calendar { Calendar }
 import ./days { Day, forever, unreached }
@@ -30,6 +30,7 @@ pub type Dates {
   settled: Deque<NodeIndex> = Deque(),
   loose: List<NodeIndex> = [],
   doubts: Heap<Offer> = Heap(),
+  climb_allowance: Int = 0,
 }
 
 pub fn Dates.new(today: Day) -> Dates {
@@ -57,12 +58,18 @@ pub fn Dates.add_node(edit self) -> NodeIndex? {
 }
 
 pub fn Dates.open_case(edit self, node: NodeIndex) {
-  @settle(node, forever, no_link)
+  if @graph.node(node).last_day == forever {
+    // It keeps its rank, which is below those of the nodes that it keeps.
+    @graph.node(node).keeper = no_link
+    return
+  }
+
+  @settle(node, forever, no_link, rank: 0)
   @spread()
 }
 
 pub fn Dates.close_case(edit self, node: NodeIndex) {
-  if @is_open_case(node) { @repair(node) }
+  if @is_open_case(node) { @repair(node, no_link) }
 }
 
 // Returns none if there's no room.
@@ -82,9 +89,9 @@ pub fn Dates.extend_link(edit self, link: LinkIndex, expiry: Day) {
 }
 
 pub fn Dates.remove_link(edit self, link: LinkIndex) {
-  target = @graph.link(link).target
+  removed = @graph.link(link)
   @discard_link(link)
-  if @graph.node(target).keeper == link { @repair(target) }
+  if @graph.node(removed.target).keeper == link { @repair(removed.target, removed.next_in) }
 }
 
 // Moves on to a day, and frees the nodes whose last day was before it, earliest first. Each is
@@ -123,21 +130,21 @@ inline fn Dates.offer(self, index: LinkIndex) -> Day {
 }
 
 // Gives a link's target this day, if that's an improvement.
-inline fn Dates.consider(edit self, link: LinkIndex, day: Day) {
-  target = @graph.link(link).target
-  if day > @graph.node(target).last_day { @settle(target, day, link) }
+inline fn Dates.consider(edit self, index: LinkIndex, day: Day) {
+  link = @graph.link(index)
+  if day > @graph.node(link.target).last_day {
+    @settle(link.target, day, index, @graph.node(link.source).rank + 1)
+  }
 }
 
 // Gives a node its final day for this update. `spread` then passes that on.
-fn Dates.settle(edit self, index: NodeIndex, day: Day, keeper: LinkIndex) {
+fn Dates.settle(edit self, index: NodeIndex, day: Day, keeper: LinkIndex, rank: Int) {
   edit node = @graph.node(index)
-  is_later = day > node.last_day
   node.last_day = day
   node.keeper = keeper
-  if is_later {
-    @nodes_due.file(u32(index), day)
-    @settled.push_back(index)
-  }
+  node.rank = rank
+  @nodes_due.file(u32(index), day)
+  @settled.push_back(index)
 }
 
 // Passes later days on to all that they reach. This is Dijkstra's algorithm for widest paths: the

@@ -8,12 +8,14 @@ pub type LinkIndex = Index<Link>
 
 pub const no_link = LinkIndex(slots.capacity)
 
-// This module doesn't read a node's day or keeper. They're here so that they share its cache line.
+// This module doesn't read a node's day, keeper or rank. They're here to share its cache line.
 pub type Node {
   // The last day on which a chain reaches this node.
   pub last_day: Day = unreached,
   // The last link of that chain. An open case has none, and nor does an unreached node.
   pub keeper: LinkIndex = no_link,
+  // Greater than the rank of its keeper's source, if the two have the same last day.
+  pub rank: Int = 0,
   pub readonly first_out: LinkIndex = no_link,
   pub readonly first_in: LinkIndex = no_link,
 }

@@ -1,17 +1,20 @@
 // Works out new days after a node has lost what kept it.
 //
-// The node forgets its day and becomes *loose*, and so does each node that had that same day from
-// it. Only then do they look for offers, so none can borrow its old day back from the others.
+// Unless it has a spare link, the node forgets its day and becomes *loose*, and so does each node
+// that had that same day from it. Only then do they look for offers, so none can borrow its old day
+// back from the others.
 //
 // A node that they kept until an earlier day is only *in doubt*. Days are dealt with from the
 // latest down, so by the time that its own day comes up, its keeper may be good again. Then nothing
 // behind it is visited at all.
 part of dates
 
-fn Dates.repair(edit self, first: NodeIndex) {
+// `next_in` is the incoming link after the lost keeper, if there is one.
+fn Dates.repair(edit self, first: NodeIndex, next_in: LinkIndex) {
   var day = @graph.node(first).last_day, done = 0
   @loose.clear()
-  @loosen(first)
+  @climb_allowance = max_climb
+  @replace_keeper(first, next_in)
   while day != unreached {
     start = done
     while done < @loose.size {
@@ -32,10 +35,14 @@ fn Dates.repair(edit self, first: NodeIndex) {
   }
 }
 
-fn Dates.loosen(edit self, node: NodeIndex) {
-  @graph.node(node).last_day = unreached
-  @graph.node(node).keeper = no_link
-  @loose.push(node)
+// Gives a node a spare link as its keeper, or else makes it loose.
+fn Dates.replace_keeper(edit self, node: NodeIndex, next_in: LinkIndex) {
+  spare = @find_spare(node, next_in)
+  @graph.node(node).keeper = spare
+  if spare == no_link {
+    @graph.node(node).last_day = unreached
+    @loose.push(node)
+  }
 }
 
 // `old_day` is the day that the loose node had.
@@ -47,7 +54,7 @@ fn Dates.check_those_kept_by(edit self, node: NodeIndex, old_day: Day) {
       if link.expiry < old_day {
         @doubts.push(pack_offer(index, link.expiry), is_better)
       } else {
-        @loosen(link.target)
+        @replace_keeper(link.target, link.next_in)
       }
     }
 
@@ -61,7 +68,8 @@ fn Dates.resolve_doubts(edit self, day: Day) {
   while @doubts.peek() is some(doubt) and offered_day(doubt) == day {
     keeper = offered_link(doubt)
     @doubts.pop(is_better)
-    if @offer(keeper) < day { @loosen(@graph.link(keeper).target) }
+    link = @graph.link(keeper)
+    if @offer(keeper) < day { @replace_keeper(link.target, link.next_in) }
   }
 }
 
