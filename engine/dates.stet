@@ -143,6 +143,7 @@ fn Dates.settle(edit self, index: NodeIndex, day: Day, keeper: LinkIndex, rank: 
   node.last_day = day
   node.keeper = keeper
   node.rank = rank
+  @graph.links.prefetch(node.first_out)
   @nodes_due.file(u32(index), day)
   @settled.push_back(index)
 }
@@ -168,6 +169,7 @@ fn Dates.make_offers(edit self, node: NodeIndex) {
   var index = @graph.node(node).first_out
   while index != no_link {
     link = @graph.link(index)
+    @graph.links.prefetch(link.next_out)
     if link.expiry >= day {
       // No waiting offer can beat this one, so it skips the heap.
       @consider(index, day)

@@ -41,6 +41,7 @@ fn Dates.replace_keeper(edit self, node: NodeIndex, next_in: LinkIndex) {
   @graph.node(node).keeper = spare
   if spare == no_link {
     @graph.node(node).last_day = unreached
+    @graph.links.prefetch(@graph.node(node).first_out)
     @loose.push(node)
   }
 }
@@ -50,6 +51,7 @@ fn Dates.check_those_kept_by(edit self, node: NodeIndex, old_day: Day) {
   var index = @graph.node(node).first_out
   while index != no_link {
     link = @graph.link(index)
+    @graph.links.prefetch(link.next_out)
     if @graph.node(link.target).keeper == index {
       if link.expiry < old_day {
         @doubts.push(pack_offer(index, link.expiry), is_better)

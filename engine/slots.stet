@@ -42,6 +42,9 @@ pub fn Slots.remove(edit self, index: Index<T>) {
 
 pub fn Slots.at(self, index: Index<T>) -> edit T { @slots[u32(index)].value }
 
+// Starts loading a slot into the cache. The index may be out of range.
+pub fn Slots.prefetch(self, index: Index<T>) { @slots.prefetch(Int(index)) }
+
 // Returns the handle of a slot that's in use.
 pub fn Slots.handle(self, index: Index<T>) -> Handle<T> {
   Handle { index: u32(index), generation: @slots[u32(index)].generation }

@@ -21,6 +21,7 @@ fn Dates.find_spare(edit self, node: NodeIndex, next_in: LinkIndex) -> LinkIndex
   var index = start
   loop {
     link = @graph.link(index)
+    @graph.links.prefetch(link.next_in)
     if link.expiry >= day and @offer(index) == day and @rank_ahead(link.source, node) {
       return index
     }
