@@ -63,26 +63,37 @@ pub fn Collector.today(self) -> Date { @dates.today().date() }
 
 // Adds an object. Until a chain reaches it, its last day is today.
 pub fn Collector.add(edit self, take value: T) -> ObjectId fails Refusal {
-  node = @dates.add_node() else fail :full
-  if Int(node) == @values.size { @values.push(value) } else { @values[Int(node)] = value }
-  @size += 1
-  @object_id(node)
+  claim if fails { identical(self, old self) }
+
+  @object_id(@add_node(value))
 }
 
 // Adds an object that's an open case.
 pub fn Collector.add_case(edit self, take value: T) -> ObjectId fails Refusal {
-  id = @add(value)
-  @open_case(id)
-  id
+  claim if fails { identical(self, old self) }
+
+  node = @add_node(value)
+  @dates.open_case(node)
+  @object_id(node)
 }
 
 // Makes an object an open case, if it isn't one. It's then kept indefinitely, and chains start at
 // it.
-pub fn Collector.open_case(edit self, id: ObjectId) fails Refusal { @dates.open_case(@node(id)) }
+pub fn Collector.open_case(edit self, id: ObjectId) fails Refusal {
+  claim fails == not (old self).has(id)
+  claim if fails { identical(self, old self) }
+
+  @dates.open_case(@node(id))
+}
 
 // Closes a case, if it's open. It's then an ordinary object, which is kept only if a chain from
 // another case reaches it.
-pub fn Collector.close_case(edit self, id: ObjectId) fails Refusal { @dates.close_case(@node(id)) }
+pub fn Collector.close_case(edit self, id: ObjectId) fails Refusal {
+  claim fails == not (old self).has(id)
+  claim if fails { identical(self, old self) }
+
+  @dates.close_case(@node(id))
+}
 
 // Adds a link from one object to another. Two objects may have any number of links between them.
 pub fn Collector.link(
@@ -91,6 +102,14 @@ pub fn Collector.link(
   target: ObjectId,
   expiry: Expiry,
 ) -> ignorable LinkId fails Refusal {
+  claim if not ((old self).has(source) and (old self).has(target)) { fails }
+  claim if expiry is :through(date) and date < (old self).today() { fails }
+  claim if fails { identical(self, old self) }
+
+  if expiry is :through(date) {
+    proof days.stored_order_is_calendar_order(date, @dates.today())
+  }
+
   link = @dates.add_link(@node(source), @node(target), @day_to_come(expiry)) else fail :full
   @link_id(link)
 }
@@ -98,6 +117,8 @@ pub fn Collector.link(
 // Makes a link last longer. An earlier expiry is refused, so that a mistaken date can't lose an
 // object. To shorten a link, add a new one and remove the old.
 pub fn Collector.extend(edit self, id: LinkId, expiry: Expiry) fails Refusal {
+  claim if fails { identical(self, old self) }
+
   link = @live_link(id)
   day = @day_to_come(expiry)
   if day < @dates.graph.link(link).expiry { fail :would_shorten }
@@ -105,13 +126,26 @@ pub fn Collector.extend(edit self, id: LinkId, expiry: Expiry) fails Refusal {
 }
 
 // Removes a link. An object that's left with no chain is still kept through today.
-pub fn Collector.unlink(edit self, id: LinkId) fails Refusal { @dates.remove_link(@live_link(id)) }
+pub fn Collector.unlink(edit self, id: LinkId) fails Refusal {
+  claim if fails { identical(self, old self) }
+
+  @dates.remove_link(@live_link(id))
+}
 
 // Moves the calendar to a date. It frees every object whose last day was before that date, and
 // returns them, earliest first. Links that have lapsed go too, as do the freed objects' links.
 pub fn Collector.advance(edit self, to: Date) -> List<Freed<T>> fails Refusal {
+  claim fails == (to < (old self).today())
+  claim if succeeds { @today() == to }
+  claim if fails { identical(self, old self) }
+
+  proof days.expiry_is_stored_exactly(:through(to))
+  proof days.stored_order_is_calendar_order(to, @dates.today())
+  day = days.from_date(to)
+  if day < @dates.today() { fail :in_the_past }
+
   var freed = List<Freed<T>>()
-  @dates.advance(@day_to_come(:through(to)), (before, node, last_day) => {
+  @dates.advance(day, (before, node, last_day) => {
     value = @values[Int(node)].take() else panic("every node has a value")
     id = ObjectId { handle: before.nodes.handle(node) }
     freed.push(Freed { id, value, last_day: last_day.date() })
@@ -165,6 +199,13 @@ pub fn Collector.links_from(self, id: ObjectId) -> List<Link> {
 pub fn Collector.links_to(self, id: ObjectId) -> List<Link> {
   node = @find(id) else return []
   @dates.graph.incoming(node).map(link => @describe(link))
+}
+
+fn Collector.add_node(edit self, take value: T) -> NodeIndex fails Refusal {
+  node = @dates.add_node() else fail :full
+  if Int(node) == @values.size { @values.push(value) } else { @values[Int(node)] = value }
+  @size += 1
+  node
 }
 
 fn Collector.describe(self, index: LinkIndex) -> Link {

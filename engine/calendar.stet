@@ -1,6 +1,6 @@
 // Files numbered items under the days on which they're due. Filing or moving an item takes constant
 // time, and advancing looks at no item that isn't due.
-import ./days { Day, forever }
+import ./days { DatedDay, Day, forever }
 
 const no_item: u32 = 0xffff_ffff
 
@@ -13,13 +13,13 @@ const days_per_page = 2048
 type Entry { day: Day = forever, previous: u32 = no_item, next: u32 = no_item }
 
 pub type Calendar {
-  pub readonly today: Day,
+  pub readonly today: DatedDay,
   // The first item of each day. A page is empty until something is filed in it.
   pages: List<List<u32>> = [],
   entries: List<Entry> = [],
 }
 
-pub fn Calendar.new(today: Day) -> Calendar { Calendar { today } }
+pub fn Calendar.new(today: DatedDay) -> Calendar { Calendar { today } }
 
 // Files an item under a day, or moves it there. One that's overdue is filed under today.
 pub fn Calendar.file(edit self, item: u32, due: Day) {
@@ -64,7 +64,7 @@ pub fn Calendar.due_before(self, end: Day) -> List<u32> {
 }
 
 // Moves on to a day, and takes out and returns the items that were due before it, earliest first.
-pub fn Calendar.advance(edit self, to: Day) -> List<u32> {
+pub fn Calendar.advance(edit self, to: DatedDay) -> List<u32> {
   require to >= @today
 
   due = @due_before(to)

@@ -6,7 +6,7 @@
 part repair, spares
 
 import ./calendar { Calendar }
-import ./days { Day, forever, unreached }
+import ./days { DatedDay, Day, forever, unreached }
 import ./graph { Graph, LinkIndex, NodeIndex, no_link }
 
 // A day above a link's index, so that one comparison orders two offers.
@@ -33,11 +33,11 @@ pub type Dates {
   climb_allowance: Int = 0,
 }
 
-pub fn Dates.new(today: Day) -> Dates {
+pub fn Dates.new(today: DatedDay) -> Dates {
   Dates { graph: Graph.new(), nodes_due: Calendar.new(today), links_due: Calendar.new(today) }
 }
 
-pub fn Dates.today(self) -> Day { @nodes_due.today }
+pub fn Dates.today(self) -> DatedDay { @nodes_due.today }
 
 pub fn Dates.is_open_case(self, node: NodeIndex) -> Bool {
   @graph.node(node).last_day == forever and @graph.node(node).keeper == no_link
@@ -99,7 +99,7 @@ pub fn Dates.remove_link(edit self, link: LinkIndex) {
 //
 // No date has to be worked out again. The whole chain of a node that stays lasts at least as long
 // as the node does, so none of it is removed here.
-pub fn Dates.advance(edit self, to: Day, on_free: fn(Graph, NodeIndex, Day)) {
+pub fn Dates.advance(edit self, to: DatedDay, on_free: fn(Graph, NodeIndex, Day)) {
   for link in @links_due.advance(to) { @graph.remove_link(LinkIndex(link)) }
 
   left = @today()

@@ -24,11 +24,10 @@ pub const forever: Day = 0xffff_ffff
 // Shifts the earliest Date, in the year 0, to day 1.
 const offset = 719_529
 
-pub fn from_date(date: Date) -> Day {
-  claim unreached < result < forever
+// A day that stands for a Date, up to the end of the year 9999.
+pub type DatedDay = Day where 1 <= it <= 3_652_425
 
-  Day(date.day_number() + offset)
-}
+pub fn from_date(date: Date) -> DatedDay { Day(date.day_number() + offset) }
 
 pub fn from_expiry(expiry: Expiry) -> Day {
   match expiry {
@@ -53,4 +52,11 @@ pub proof fn days_are_in_calendar_order(a: Date, b: Date) {
   claim (from_date(a) < from_date(b)) == ((a.year, a.month, a.day) < (b.year, b.month, b.day))
 
   time.epoch_day_is_monotonic(a, b)
+}
+
+pub proof fn stored_order_is_calendar_order(date: Date, day: DatedDay) {
+  claim (from_date(date) < day) == (date < day.date())
+
+  time.date_round_trip_from_day(Int(day) - offset)
+  time.epoch_day_is_monotonic(date, day.date())
 }
