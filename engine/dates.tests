@@ -1,5 +1,6 @@
-// These check how much work a repair does. The dates themselves are compared with a model in
-// tests/.
+// These check what callers can't see: ranks, and how much work a repair does. The dates themselves
+// are compared with a model in tests/.
+import random
 
 fn Dates.node(edit self) -> NodeIndex { @add_node() else panic("there's room") }
 
@@ -78,4 +79,45 @@ fn Dates.advance_count(edit self, to: Day) -> Int {
   var count = 0
   @advance(to, (_, _, _) => { count += 1 })
   count
+}
+
+// No link offers more than its target has, so no chain outlasts a node's day.
+fn Dates.is_respected(self, link: LinkIndex) -> Bool {
+  @offer(link) <= @graph.node(@graph.link(link).target).last_day
+}
+
+// A node has its day from its keeper, and keepers lead to an open case and not round a loop.
+fn Dates.is_rightly_kept(self, index: NodeIndex) -> Bool {
+  node = @graph.node(index)
+  if node.keeper == no_link {
+    return node.last_day == unreached or node.last_day == forever
+  }
+
+  source = @graph.node(@graph.link(node.keeper).source)
+  @graph.incoming(index).has(node.keeper)
+    and @offer(node.keeper) == node.last_day
+    and (source.last_day > node.last_day or source.rank < node.rank)
+}
+
+test "keepers and ranks stay in order through any changes" (seed: u32) {
+  var rng = random.new(seed), dates = Dates.new(1), links = List<LinkIndex>()
+  nodes = List.filled_by(10, _ => dates.node())
+  for _ in 0..150 {
+    (a, b) = (nodes[rng.below(nodes.size)], nodes[rng.below(nodes.size)])
+    expiry = if rng.chance(0.7) { forever } else { Day(rng.between(1, 3)) }
+    if links.size < 20 {
+      links.push(dates.link(a, b, expiry))
+    } else {
+      pick = rng.below(links.size)
+      match rng.below(12) {
+        0 => dates.open_case(a)
+        1..=4 => dates.close_case(a)
+        5 => dates.extend_link(links[pick], max(expiry, dates.graph.link(links[pick]).expiry))
+        else => dates.remove_link(links.swap_remove(pick))
+      }
+    }
+
+    expect links.all(link => dates.is_respected(link))
+    expect nodes.all(node => dates.is_rightly_kept(node))
+  }
 }
