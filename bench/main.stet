@@ -126,9 +126,26 @@ fn one_long_chain() {
   })
 }
 
+// The worst case for removing a link: every other link to the form is looked at, and none is as
+// good.
+fn one_shared_form() {
+  Console.print("One form with a million dated links to it")
+  var store = Collector<Int>.new(start)
+  form = store.add(0)
+  for n in 0..size {
+    store.link(store.add_case(n), form, :through(after(n % ten_years)))
+  }
+
+  case = store.add_case(0)
+  timed("add and remove a link that outlasts the rest", 10, "each", () => {
+    for _ in 0..10 { store.unlink(store.link(case, form, :indefinite)) }
+  })
+}
+
 fn main() {
   tangle()
   office()
   one_large_folder()
   one_long_chain()
+  one_shared_form()
 }
