@@ -106,10 +106,6 @@ pub fn Collector.link(
   claim if expiry is :through(date) and date < (old self).today() { fails }
   claim if fails { identical(self, old self) }
 
-  if expiry is :through(date) {
-    proof days.stored_order_is_calendar_order(date, @dates.today())
-  }
-
   link = @dates.add_link(@node(source), @node(target), @day_to_come(expiry)) else fail :full
   @link_id(link)
 }
@@ -139,8 +135,6 @@ pub fn Collector.advance(edit self, to: Date) -> List<Freed<T>> fails Refusal {
   claim if succeeds { @today() == to }
   claim if fails { identical(self, old self) }
 
-  proof days.expiry_is_stored_exactly(:through(to))
-  proof days.stored_order_is_calendar_order(to, @dates.today())
   day = days.from_date(to)
   if day < @dates.today() { fail :in_the_past }
 

@@ -44,19 +44,8 @@ pub fn Day.expiry(self) -> Expiry {
 
 pub proof fn expiry_is_stored_exactly(expiry: Expiry) {
   claim from_expiry(expiry).expiry() == expiry
-
-  if expiry is :through(date) { time.epoch_day_round_trip(date) }
 }
 
 pub proof fn days_are_in_calendar_order(a: Date, b: Date) {
   claim (from_date(a) < from_date(b)) == ((a.year, a.month, a.day) < (b.year, b.month, b.day))
-
-  time.epoch_day_is_monotonic(a, b)
-}
-
-pub proof fn stored_order_is_calendar_order(date: Date, day: DatedDay) {
-  claim (from_date(date) < day) == (date < day.date())
-
-  time.date_round_trip_from_day(Int(day) - offset)
-  time.epoch_day_is_monotonic(date, day.date())
 }
