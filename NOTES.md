@@ -18,3 +18,10 @@
    earliest expiry is the object's last day.
 6. The id of a freed object, or of a link that's gone, never refers to anything else.
 7. A call that's refused changes nothing.
+
+## Other rules
+- Opening a case that's open, closing one that isn't, extending a link to the expiry that it has, and
+  advancing to today all succeed, and change nothing.
+- An object may link to itself, and two objects may have any number of links between them.
+- A freed object's links go with it, including those that lead to it.
+- Which chain is shown when several tie, and the order of objects freed on one day, aren't promised.
