@@ -1,9 +1,11 @@
 // Storage whose slots are reused. The engine refers to a slot by its bare index, and callers by a
 // handle, which stops working once the slot has been emptied.
+import ./lists { History, adding_makes_newest, makes_newest }
 
 pub type Index<T> = distinct u32
 
-pub type Handle<T> { index: u32, generation: u32 }
+pub type Handle<T> { pub readonly index: Index<T>, pub readonly generation: u32 }
+  claim @generation % 2 == 1
 
 pub Handle is Equal
 
@@ -17,23 +19,62 @@ const last_generation: u32 = 0xffff_fffe
 // The largest index is never given out, so that it can mean "none".
 pub const capacity = 0xffff_ffff
 
-pub type Slots<T: Plain> { slots: List<Slot<T>> = [], vacant: List<u32> = [] }
+pub type Slots<T: Plain> {
+  slots: List<Slot<T>> = [],
+  vacant: List<u32> = [],
+  pub readonly history: History = proof_only([]),
+}
+  claim @slots.size <= capacity
+  claim every slot in @slots { slot.generation <= last_generation }
+  claim every index in @vacant {
+    index < @slots.size
+      and @slots[index].generation % 2 == 0
+      and @slots[index].generation < last_generation
+  }
+  claim @vacant.all_distinct(index => index)
 
-pub fn Slots.new() -> Slots<T> { Slots {} }
+pub fn Slots.new() -> Slots<T> {
+  claim result.extent() == 0 and result.count() == 0
+  claim every index: Index<T> { result.generation(index) == 0 }
+
+  Slots {}
+}
 
 // Stores a value, or returns none if every slot is taken.
 pub fn Slots.insert(edit self, value: T) -> Index<T>? {
-  if @vacant.pop() is some(index) {
-    @slots[index] = Slot { generation: @slots[index].generation + 1, value }
-    return Index<T>(index)
+  claim never panics
+  claim (result is none) == (old self).is_full()
+  claim if result is none { identical(self, old self) }
+  claim if result is some(index) {
+    not (old self).has(index)
+      and @steps_on(old self, index)
+      and identical(@get(index), some(value))
+      and @count() == (old self).count() + 1
+      and Int(index) <= (old self).extent()
+      and @extent() == max((old self).extent(), Int(index) + 1)
+      and makes_newest(old @history, @history, u32(index))
   }
 
-  if @slots.size >= capacity { return none }
-  @slots.push(Slot { generation: 1, value })
-  Index<T>(@slots.size - 1)
+  if @vacant.is_empty() and @slots.size >= capacity { return none }
+  index = @vacant.pop() else u32(@slots.size)
+  if index == @slots.size {
+    @slots.push(Slot { generation: 1, value })
+  } else {
+    @slots[index] = Slot { generation: @slots[index].generation + 1, value }
+  }
+
+  proof adding_makes_newest(@history, index)
+  @history = proof_only(@history + [index])
+  Index<T>(index)
 }
 
 pub fn Slots.remove(edit self, index: Index<T>) {
+  proved require @has(index)
+  claim never panics
+  claim not @has(index) and @steps_on(old self, index)
+  claim @count() == (old self).count() - 1 and @extent() == (old self).extent()
+  claim @history == old @history
+
   edit slot = @slots[u32(index)]
   if slot.generation % 2 == 0 { panic("a slot is emptied only once") }
   slot.generation += 1
@@ -47,11 +88,49 @@ pub fn Slots.prefetch(self, index: Index<T>) { @slots.prefetch(Int(index)) }
 
 // Returns the handle of a slot that's in use.
 pub fn Slots.handle(self, index: Index<T>) -> Handle<T> {
-  Handle { index: u32(index), generation: @slots[u32(index)].generation }
+  proved require @has(index)
+  claim never panics
+  claim result.index == index and @finds(result)
+
+  Handle { index, generation: @slots[u32(index)].generation }
 }
 
 // Returns the slot that a handle refers to, unless it has been emptied since.
 pub fn Slots.find(self, handle: Handle<T>) -> Index<T>? {
-  slot = try @slots.get(handle.index)
-  if slot.generation == handle.generation { Index<T>(handle.index) } else { none }
+  claim never panics
+  claim result == if @finds(handle) { some(handle.index) } else { none }
+
+  slot = try @slots.get(u32(handle.index))
+  if slot.generation == handle.generation { handle.index } else { none }
+}
+
+// The number of slots that have ever been used.
+pub spec fn Slots.extent(self) -> Int { @slots.size }
+
+// The number of slots in use.
+pub spec fn Slots.count(self) -> Int { @slots.count(slot => slot.generation % 2 == 1) }
+
+pub spec fn Slots.is_full(self) -> Bool { @vacant.is_empty() and @slots.size == capacity }
+
+pub spec fn Slots.generation(self, index: Index<T>) -> Int {
+  if u32(index) < @slots.size { @slots[u32(index)].generation } else { 0 }
+}
+
+pub spec fn Slots.has(self, index: Index<T>) -> Bool { @generation(index) % 2 == 1 }
+
+pub spec fn Slots.get(self, index: Index<T>) -> T? {
+  if @has(index) { @slots[u32(index)].value } else { none }
+}
+
+pub spec fn Slots.finds(self, handle: Handle<T>) -> Bool {
+  @generation(handle.index) == handle.generation
+}
+
+// Whether one slot has moved on to its next generation, and the others are as they were.
+pub spec fn Slots.steps_on(self, before: Slots<T>, index: Index<T>) -> Bool {
+  @generation(index) == before.generation(index) + 1 and every other: Index<T> {
+    other == index
+      or (@generation(other) == before.generation(other)
+        and identical(@get(other), before.get(other)))
+  }
 }
