@@ -53,7 +53,7 @@ test "it agrees with a map from items to days" (steps: List<Step>) {
 test "a distant day allocates only its own page" {
   var calendar = Calendar.new(start)
   calendar.file(0, 3_000_000)
-  expect calendar.pages.count(page => not page.is_empty()) == 1
+  expect calendar.heads.pages.count(page => not page.is_empty()) == 1
   expect calendar.advance(3_000_000) == []
   expect calendar.advance(3_000_001) == [0]
 }

@@ -26,3 +26,53 @@ pub spec fn makes_newest(before: [u32], after: [u32], item: u32) -> Bool {
 pub proof fn adding_makes_newest(history: [u32], item: u32) {
   claim makes_newest(history, history + [item], item)
 }
+
+const no_item: u32 = 0xffff_ffff
+
+// Whether each list has exactly the items that `list_of` puts in it, newest first.
+pub spec fn are_linked(
+  history: [u32],
+  has: fn(u32) -> Bool,
+  list_of: fn(u32) -> u32,
+  first: fn(u32) -> u32,
+  next: fn(u32) -> u32,
+  previous: fn(u32) -> u32,
+) -> Bool {
+  not has(no_item)
+    and (every list: u32 {
+      first(list) == no_item
+        or (has(first(list)) and list_of(first(list)) == list and previous(first(list)) == no_item)
+    })
+    and (every item: u32 {
+      if has(item) and next(item) != no_item {
+        has(next(item))
+          and list_of(next(item)) == list_of(item)
+          and previous(next(item)) == item
+          and recency(history, next(item)) < recency(history, item)
+      }
+    })
+    and (every item: u32 {
+      if has(item) {
+        if previous(item) == no_item {
+          first(list_of(item)) == item
+        } else {
+          has(previous(item)) and next(previous(item)) == item
+        }
+      }
+    })
+    and (every item: u32 {
+      if has(item) { is_from(history, first(list_of(item)), item) }
+    })
+    and every item: u32 {
+      every other: u32 {
+        if has(item) and has(other) and other != item and list_of(other) == list_of(item) {
+          recency(history, other) > recency(history, item) or is_from(history, next(item), other)
+        }
+      }
+    }
+}
+
+// Whether a walk that has got to `at` has yet to pass an item of the same list.
+pub spec fn is_from(history: [u32], at: u32, item: u32) -> Bool {
+  at != no_item and (item == at or recency(history, item) < recency(history, at))
+}
