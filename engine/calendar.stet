@@ -1,7 +1,7 @@
 // Files numbered items under the days on which they're due. Filing or moving an item takes constant
 // time, and advancing looks at no item that isn't due.
 import ./days { DatedDay, Day, forever }
-import ./lists { History, adding_makes_newest, are_linked, is_from, recency }
+import ./lists { History, Place, adding_makes_newest, are_linked, is_from, recency }
 
 const no_item: u32 = 0xffff_ffff
 
@@ -185,6 +185,10 @@ spec fn entry(entries: [Entry], item: u32) -> Entry {
   if item < entries.size { entries[item] } else { Entry {} }
 }
 
+spec fn Entry.place(self) -> Place? {
+  if @day == forever { none } else { Place { list: u32(@day), previous: @previous, next: @next } }
+}
+
 // Nothing is overdue, and each day from today on lists exactly its own items.
 spec fn is_in_order(today: Day, heads: Heads, entries: [Entry], history: [u32]) -> Bool {
   opaque
@@ -192,10 +196,7 @@ spec fn is_in_order(today: Day, heads: Heads, entries: [Entry], history: [u32]) 
   (every item: u32 { entry(entries, item).day >= today })
     and are_linked(
       history,
-      item => entry(entries, item).day != forever,
-      item => u32(entry(entries, item).day),
       day => if Day(day) < today { no_item } else { heads.first(Day(day)) },
-      item => entry(entries, item).next,
-      item => entry(entries, item).previous,
+      item => entry(entries, item).place(),
     )
 }

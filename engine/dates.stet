@@ -45,7 +45,12 @@ pub fn Dates.is_open_case(self, node: NodeIndex) -> Bool {
 
 // Returns the links of a node's best chain, from the open case onward.
 pub fn Dates.chain(self, node: NodeIndex) -> List<LinkIndex> {
-  var links = @graph.follow(@graph.node(node).keeper, link => @graph.node(link.source).keeper)
+  var links = List<LinkIndex>(), at = node
+  while @graph.node(at).keeper != no_link {
+    links.push(@graph.node(at).keeper)
+    at = @graph.link(@graph.node(at).keeper).source
+  }
+
   links.reverse()
   links
 }
@@ -60,7 +65,7 @@ pub fn Dates.add_node(edit self) -> NodeIndex? {
 pub fn Dates.open_case(edit self, node: NodeIndex) {
   if @graph.node(node).last_day == forever {
     // It keeps its rank, which is below those of the nodes that it keeps.
-    @graph.node(node).keeper = no_link
+    @graph.set_node(node, forever, no_link, @graph.node(node).rank)
     return
   }
 
@@ -82,16 +87,16 @@ pub fn Dates.add_link(edit self, source: NodeIndex, target: NodeIndex, expiry: D
 }
 
 pub fn Dates.extend_link(edit self, link: LinkIndex, expiry: Day) {
-  require expiry >= @graph.link(link).expiry
+  proved require @graph.has_link(link) and expiry >= @graph.expiry(link)
 
-  @graph.link(link).expiry = expiry
+  @graph.set_expiry(link, expiry)
   @take_effect(link)
 }
 
 pub fn Dates.remove_link(edit self, link: LinkIndex) {
-  removed = @graph.link(link)
+  (target, next_in) = (@graph.link(link).target, @graph.next_in(link))
   @discard_link(link)
-  if @graph.node(removed.target).keeper == link { @repair(removed.target, removed.next_in) }
+  if @graph.node(target).keeper == link { @repair(target, next_in) }
 }
 
 // Moves on to a day, and frees the nodes whose last day was before it, earliest first. Each is
@@ -106,8 +111,8 @@ pub fn Dates.advance(edit self, to: DatedDay, on_free: fn(Graph, NodeIndex, Day)
   for item in @nodes_due.advance(to) {
     node = NodeIndex(item)
     on_free(@graph, node, max(@graph.node(node).last_day, left))
-    while @graph.node(node).first_out != no_link { @discard_link(@graph.node(node).first_out) }
-    while @graph.node(node).first_in != no_link { @discard_link(@graph.node(node).first_in) }
+    while @graph.first_out(node) != no_link { @discard_link(@graph.first_out(node)) }
+    while @graph.first_in(node) != no_link { @discard_link(@graph.first_in(node)) }
     @graph.remove_node(node)
   }
 }
@@ -139,11 +144,8 @@ inline fn Dates.consider(edit self, index: LinkIndex, day: Day) {
 
 // Gives a node its final day for this update. `spread` then passes that on.
 fn Dates.settle(edit self, index: NodeIndex, day: Day, keeper: LinkIndex, rank: Int) {
-  edit node = @graph.node(index)
-  node.last_day = day
-  node.keeper = keeper
-  node.rank = rank
-  @graph.links.prefetch(node.first_out)
+  @graph.set_node(index, day, keeper, rank)
+  @graph.links.prefetch(@graph.first_out(index))
   @nodes_due.file(u32(index), day)
   @settled.push_back(index)
 }
@@ -166,10 +168,10 @@ fn Dates.spread(edit self, floor: Day = unreached) {
 
 fn Dates.make_offers(edit self, node: NodeIndex) {
   day = @graph.node(node).last_day
-  var index = @graph.node(node).first_out
+  var index = @graph.first_out(node)
   while index != no_link {
-    link = @graph.link(index)
-    @graph.links.prefetch(link.next_out)
+    (link, next) = (@graph.link(index), @graph.next_out(index))
+    @graph.links.prefetch(next)
     if link.expiry >= day {
       // No waiting offer can beat this one, so it skips the heap.
       @consider(index, day)
@@ -177,7 +179,7 @@ fn Dates.make_offers(edit self, node: NodeIndex) {
       @queue_offer(index, link.expiry)
     }
 
-    index = link.next_out
+    index = next
   }
 }
 

@@ -1,6 +1,9 @@
 // Nodes and the links between them. Each link is in two doubly linked lists, its source's outgoing
 // and its target's incoming, so adding or removing one takes constant time and no node owns memory.
-import ./days { Day, unreached }
+part proofs/graph
+
+import ./days { Day, forever, unreached }
+import ./lists { Place, are_linked, is_from, makes_newest, recency }
 import ./slots { Index, Slots }
 
 pub type NodeIndex = Index<Node>
@@ -11,90 +14,382 @@ pub const no_link = LinkIndex(slots.capacity)
 // This module doesn't read a node's day, keeper or rank. They're here to share its cache line.
 pub type Node {
   // The last day on which a chain reaches this node.
-  pub last_day: Day = unreached,
+  pub readonly last_day: Day = unreached,
   // The last link of that chain. An open case has none, and nor does an unreached node.
-  pub keeper: LinkIndex = no_link,
+  pub readonly keeper: LinkIndex = no_link,
   // Greater than the rank of its keeper's source, if the two have the same last day.
-  pub rank: Int = 0,
-  pub readonly first_out: LinkIndex = no_link,
-  pub readonly first_in: LinkIndex = no_link,
+  pub readonly rank: Int = 0,
+  first_out: LinkIndex = no_link,
+  first_in: LinkIndex = no_link,
 }
 
 pub type Link {
   pub readonly source: NodeIndex,
   pub readonly target: NodeIndex,
-  pub expiry: Day,
-  pub readonly next_out: LinkIndex,
-  pub readonly next_in: LinkIndex,
+  pub readonly expiry: Day,
+  next_out: LinkIndex = no_link,
+  next_in: LinkIndex = no_link,
   previous_out: LinkIndex = no_link,
   previous_in: LinkIndex = no_link,
 }
 
 pub type Graph { pub readonly nodes: Slots<Node>, pub readonly links: Slots<Link> }
+  claim not @has_link(no_link) and not @has_node(NodeIndex(slots.capacity))
+  claim every link: LinkIndex {
+    if @has_link(link) { @has_node(@source(link)) and @has_node(@target(link)) }
+  }
+  claim has_lists(@nodes, @links, :outgoing) and has_lists(@nodes, @links, :incoming)
 
-pub fn Graph.new() -> Graph { Graph { nodes: Slots.new(), links: Slots.new() } }
+pub fn Graph.new() -> Graph {
+  claim result.nodes.extent() == 0 and result.nodes.count() == 0
+  claim every node: NodeIndex { not result.has_node(node) }
+  claim every link: LinkIndex { not result.has_link(link) }
 
-pub fn Graph.node(self, index: NodeIndex) -> edit Node { @nodes.at(index) }
+  Graph { nodes: Slots.new(), links: Slots.new() }
+}
 
-pub fn Graph.link(self, index: LinkIndex) -> edit Link { @links.at(index) }
+pub inline fn Graph.node(self, index: NodeIndex) -> read Node {
+  proved require @has_node(index)
+  claim never panics
+  claim result.last_day == @day(index)
+  claim result.keeper == @keeper(index) and result.rank == @rank(index)
+
+  @nodes.at(index)
+}
+
+pub inline fn Graph.link(self, index: LinkIndex) -> read Link {
+  proved require @has_link(index)
+  claim never panics
+  claim result.source == @source(index) and result.target == @target(index)
+  claim result.expiry == @expiry(index)
+
+  @links.at(index)
+}
+
+pub inline fn Graph.set_node(edit self, index: NodeIndex, day: Day, keeper: LinkIndex, rank: Int) {
+  proved require @has_node(index)
+  claim never panics
+  claim @has_shape_of(old self)
+  claim @day(index) == day and @keeper(index) == keeper and @rank(index) == rank
+  claim every other: NodeIndex { other == index or @has_same_node(old self, other) }
+  claim @total_days() - (old self).total_days() == Int(day) - Int((old self).day(index))
+  claim @total_days() + @headroom() == (old self).total_days() + (old self).headroom()
+
+  edit node = @nodes.at(index)
+  node.last_day = day
+  node.keeper = keeper
+  node.rank = rank
+}
+
+pub fn Graph.set_expiry(edit self, index: LinkIndex, expiry: Day) {
+  proved require @has_link(index)
+  claim never panics
+  claim identical(@nodes, old @nodes) and @links.has_handles_of(old @links)
+  claim @source(index) == (old self).source(index) and @target(index) == (old self).target(index)
+  claim @expiry(index) == expiry
+  claim every other: LinkIndex { other == index or @has_same_link(old self, other) }
+
+  @links.at(index).expiry = expiry
+}
 
 // Returns none if there's no room.
-pub fn Graph.add_node(edit self) -> NodeIndex? { @nodes.insert(Node {}) }
+pub fn Graph.add_node(edit self) -> NodeIndex? {
+  claim never panics
+  claim (result is none) == (old @nodes).is_full()
+  claim if result is none { identical(self, old self) }
+  claim identical(@links, old @links)
+  claim if result is some(index) {
+    @nodes.has_added(old @nodes, index)
+      and @day(index) == unreached
+      and @keeper(index) == no_link
+      and every other: NodeIndex { other == index or @has_same_node(old self, other) }
+  }
+
+  @nodes.insert(Node {})
+}
 
 pub fn Graph.remove_node(edit self, index: NodeIndex) {
-  require @node(index).first_out == no_link and @node(index).first_in == no_link
+  proved require @has_node(index)
+  proved require every link: LinkIndex { not @leaves(link, index) and not @enters(link, index) }
+  claim never panics
+  claim identical(@links, old @links) and @nodes.has_removed(old @nodes, index)
+  claim every other: NodeIndex { other == index or @has_same_node(old self, other) }
 
   @nodes.remove(index)
 }
 
 // Returns none if there's no room.
 pub fn Graph.add_link(edit self, source: NodeIndex, target: NodeIndex, expiry: Day) -> LinkIndex? {
-  next_out = @node(source).first_out
-  next_in = @node(target).first_in
+  proved require @has_node(source) and @has_node(target)
+  claim never panics
+  claim (result is none) == (old @links).is_full()
+  claim if result is none { identical(self, old self) }
+  claim @has_nodes_of(old self)
+  claim if result is some(index) {
+    @links.has_added(old @links, index)
+      and @source(index) == source
+      and @target(index) == target
+      and @expiry(index) == expiry
+      and every other: LinkIndex { other == index or @has_same_link(old self, other) }
+  }
+
+  next_out = @nodes.at(source).first_out
+  next_in = @nodes.at(target).first_in
   index = try @links.insert(Link { source, target, expiry, next_out, next_in })
-  @node(source).first_out = index
-  @node(target).first_in = index
-  if next_out != no_link { @link(next_out).previous_out = index }
-  if next_in != no_link { @link(next_in).previous_in = index }
+  @nodes.at(source).first_out = index
+  @nodes.at(target).first_in = index
+  if next_out != no_link { @links.at(next_out).previous_out = index }
+  if next_in != no_link { @links.at(next_in).previous_in = index }
+  prove is_spliced_in(old self, @nodes, @links, index)
+  proof splicing_in_keeps_lists(old self, @nodes, @links, index, :outgoing)
+  proof splicing_in_keeps_lists(old self, @nodes, @links, index, :incoming)
   index
 }
 
 pub fn Graph.remove_link(edit self, index: LinkIndex) {
-  Link { source, target, next_out, next_in, previous_out, previous_in, .. } = @link(index)
+  proved require @has_link(index)
+  claim never panics
+  claim @has_nodes_of(old self) and @links.has_removed(old @links, index)
+  claim every other: LinkIndex { other == index or @has_same_link(old self, other) }
+
+  Link { source, target, next_out, next_in, previous_out, previous_in, .. } = @links.at(index)
   if previous_out == no_link {
-    @node(source).first_out = next_out
+    @nodes.at(source).first_out = next_out
   } else {
-    @link(previous_out).next_out = next_out
+    @links.at(previous_out).next_out = next_out
   }
 
   if previous_in == no_link {
-    @node(target).first_in = next_in
+    @nodes.at(target).first_in = next_in
   } else {
-    @link(previous_in).next_in = next_in
+    @links.at(previous_in).next_in = next_in
   }
 
-  if next_out != no_link { @link(next_out).previous_out = previous_out }
-  if next_in != no_link { @link(next_in).previous_in = previous_in }
+  spec halfway = @links
+  prove halfway.has_handles_of(old @links)
+  prove every link: LinkIndex {
+    was = link_in(old @links, link)
+    link == no_link
+      or link_in(halfway, link) == Link {
+        ..was,
+        next_out: if link == previous_out { next_out } else { was.next_out },
+        next_in: if link == previous_in { next_in } else { was.next_in },
+      }
+  }
+
+  if next_out != no_link { @links.at(next_out).previous_out = previous_out }
+  if next_in != no_link { @links.at(next_in).previous_in = previous_in }
+  prove @links.has_handles_of(old @links)
+  prove every link: LinkIndex {
+    was = link_in(halfway, link)
+    link == no_link
+      or link_in(@links, link) == Link {
+        ..was,
+        previous_out: if link == next_out { previous_out } else { was.previous_out },
+        previous_in: if link == next_in { previous_in } else { was.previous_in },
+      }
+  }
+
+  spec bypassed = @links
   @links.remove(index)
+  prove every link: LinkIndex {
+    link == index or link_in(@links, link) == link_in(bypassed, link)
+  }
+
+  prove is_spliced_out(old self, @nodes, @links, index)
+  proof splicing_out_keeps_lists(old self, @nodes, @links, index, :outgoing)
+  proof splicing_out_keeps_lists(old self, @nodes, @links, index, :incoming)
+}
+
+// A walk over a node's links starts at its first, and takes the next until that's no_link.
+pub inline fn Graph.first_out(self, node: NodeIndex) -> LinkIndex {
+  proved require @has_node(node)
+  claim never panics
+  claim result == no_link or @leaves(result, node)
+  claim every link: LinkIndex {
+    if @leaves(link, node) { @is_to_come(result, link) }
+  }
+
+  @nodes.at(node).first_out
+}
+
+pub inline fn Graph.next_out(self, link: LinkIndex) -> LinkIndex {
+  proved require @has_link(link)
+  claim never panics
+  claim result == no_link or @leaves(result, @source(link))
+  claim @left_from(result) < @left_from(link)
+  claim every other: LinkIndex {
+    if @leaves(other, @source(link)) and other != link {
+      @is_to_come(result, other) == @is_to_come(link, other)
+    }
+  }
+
+  @links.at(link).next_out
+}
+
+pub inline fn Graph.first_in(self, node: NodeIndex) -> LinkIndex {
+  proved require @has_node(node)
+  claim never panics
+  claim result == no_link or @enters(result, node)
+  claim every link: LinkIndex {
+    if @enters(link, node) { @is_to_come(result, link) }
+  }
+
+  @nodes.at(node).first_in
+}
+
+pub inline fn Graph.next_in(self, link: LinkIndex) -> LinkIndex {
+  proved require @has_link(link)
+  claim never panics
+  claim result == no_link or @enters(result, @target(link))
+  claim @left_from(result) < @left_from(link)
+  claim every other: LinkIndex {
+    if @enters(other, @target(link)) and other != link {
+      @is_to_come(result, other) == @is_to_come(link, other)
+    }
+  }
+
+  @links.at(link).next_in
 }
 
 // Lists the links that leave a node, newest first.
 pub fn Graph.outgoing(self, node: NodeIndex) -> List<LinkIndex> {
-  @follow(@node(node).first_out, link => link.next_out)
+  proved require @has_node(node)
+  claim never panics
+  claim terminates
+  claim every link in result { @leaves(link, node) }
+  claim every link: LinkIndex {
+    if @leaves(link, node) { result.has(link) }
+  }
+
+  var found = List<LinkIndex>(), at = @first_out(node)
+  while at != no_link {
+    invariant at == no_link or @leaves(at, node)
+    invariant every link in found { @leaves(link, node) }
+    invariant every link: LinkIndex {
+      if @leaves(link, node) { found.has(link) or @is_to_come(at, link) }
+    }
+
+    decreases @left_from(at)
+
+    found.push(at)
+    at = @next_out(at)
+  }
+
+  found
 }
 
 // Lists the links that lead to a node, newest first.
 pub fn Graph.incoming(self, node: NodeIndex) -> List<LinkIndex> {
-  @follow(@node(node).first_in, link => link.next_in)
-}
+  proved require @has_node(node)
+  claim never panics
+  claim terminates
+  claim every link in result { @enters(link, node) }
+  claim every link: LinkIndex {
+    if @enters(link, node) { result.has(link) }
+  }
 
-// Lists a link and those that come after it, until `next` returns no_link.
-pub fn Graph.follow(self, first: LinkIndex, next: fn(Link) -> LinkIndex) -> List<LinkIndex> {
-  var found = List<LinkIndex>(), link = first
-  while link != no_link {
-    found.push(link)
-    link = next(@link(link))
+  var found = List<LinkIndex>(), at = @first_in(node)
+  while at != no_link {
+    invariant at == no_link or @enters(at, node)
+    invariant every link in found { @enters(link, node) }
+    invariant every link: LinkIndex {
+      if @enters(link, node) { found.has(link) or @is_to_come(at, link) }
+    }
+
+    decreases @left_from(at)
+
+    found.push(at)
+    at = @next_in(at)
   }
 
   found
+}
+
+// The rest is the graph as proofs see it. A node or a link that isn't there reads as a blank one.
+
+pub spec fn Graph.has_node(self, node: NodeIndex) -> Bool { @nodes.has(node) }
+
+pub spec fn Graph.day(self, node: NodeIndex) -> Day { node_in(@nodes, node).last_day }
+
+pub spec fn Graph.keeper(self, node: NodeIndex) -> LinkIndex { node_in(@nodes, node).keeper }
+
+pub spec fn Graph.rank(self, node: NodeIndex) -> Int { node_in(@nodes, node).rank }
+
+pub spec fn Graph.has_link(self, link: LinkIndex) -> Bool { @links.has(link) }
+
+pub spec fn Graph.source(self, link: LinkIndex) -> NodeIndex { link_in(@links, link).source }
+
+pub spec fn Graph.target(self, link: LinkIndex) -> NodeIndex { link_in(@links, link).target }
+
+pub spec fn Graph.expiry(self, link: LinkIndex) -> Day { link_in(@links, link).expiry }
+
+pub spec fn Graph.leaves(self, link: LinkIndex, node: NodeIndex) -> Bool {
+  @has_link(link) and @source(link) == node
+}
+
+pub spec fn Graph.enters(self, link: LinkIndex, node: NodeIndex) -> Bool {
+  @has_link(link) and @target(link) == node
+}
+
+// Whether a walk that has got to `at` has yet to pass a link of the same list.
+pub spec fn Graph.is_to_come(self, at: LinkIndex, link: LinkIndex) -> Bool {
+  is_from(@links.history, u32(at), u32(link))
+}
+
+// A limit on the steps that are left in a walk.
+pub spec fn Graph.left_from(self, at: LinkIndex) -> Int {
+  if at == no_link { 0 } else { recency(@links.history, u32(at)) + 1 }
+}
+
+pub spec fn Graph.has_same_node(self, before: Graph, node: NodeIndex) -> Bool {
+  @day(node) == before.day(node)
+    and @keeper(node) == before.keeper(node)
+    and @rank(node) == before.rank(node)
+}
+
+pub spec fn Graph.has_same_link(self, before: Graph, link: LinkIndex) -> Bool {
+  @source(link) == before.source(link)
+    and @target(link) == before.target(link)
+    and @expiry(link) == before.expiry(link)
+}
+
+// Whether only links have changed.
+pub spec fn Graph.has_nodes_of(self, before: Graph) -> Bool {
+  @nodes.has_handles_of(before.nodes) and every node: NodeIndex { @has_same_node(before, node) }
+}
+
+// Whether only days, keepers and ranks have changed.
+pub spec fn Graph.has_shape_of(self, before: Graph) -> Bool {
+  identical(@links, before.links) and @nodes.has_handles_of(before.nodes)
+}
+
+// Days can't go on falling for ever, since this would run out.
+pub spec fn Graph.total_days(self) -> Int {
+  opaque
+
+  claim result >= 0
+
+  @nodes.sum(node => Int(node.last_day))
+}
+
+// Nor can they go on rising.
+pub spec fn Graph.headroom(self) -> Int {
+  opaque
+
+  claim result >= 0
+
+  @nodes.sum(node => Int(forever) - Int(node.last_day))
+}
+
+spec fn node_in(nodes: Slots<Node>, index: NodeIndex) -> Node {
+  opaque
+
+  nodes.get(index) else Node {}
+}
+
+spec fn link_in(links: Slots<Link>, index: LinkIndex) -> Link {
+  opaque
+
+  links.get(index) else Link { source: 0, target: 0, expiry: unreached }
 }

@@ -38,29 +38,29 @@ fn Dates.repair(edit self, first: NodeIndex, next_in: LinkIndex) {
 // Gives a node a spare link as its keeper, or else makes it loose.
 fn Dates.replace_keeper(edit self, node: NodeIndex, next_in: LinkIndex) {
   spare = @find_spare(node, next_in)
-  @graph.node(node).keeper = spare
+  day = if spare == no_link { unreached } else { @graph.node(node).last_day }
+  @graph.set_node(node, day, spare, @graph.node(node).rank)
   if spare == no_link {
-    @graph.node(node).last_day = unreached
-    @graph.links.prefetch(@graph.node(node).first_out)
+    @graph.links.prefetch(@graph.first_out(node))
     @loose.push(node)
   }
 }
 
 // `old_day` is the day that the loose node had.
 fn Dates.check_those_kept_by(edit self, node: NodeIndex, old_day: Day) {
-  var index = @graph.node(node).first_out
+  var index = @graph.first_out(node)
   while index != no_link {
-    link = @graph.link(index)
-    @graph.links.prefetch(link.next_out)
+    (link, next) = (@graph.link(index), @graph.next_out(index))
+    @graph.links.prefetch(next)
     if @graph.node(link.target).keeper == index {
       if link.expiry < old_day {
         @doubts.push(pack_offer(index, link.expiry), is_better)
       } else {
-        @replace_keeper(link.target, link.next_in)
+        @replace_keeper(link.target, @graph.next_in(index))
       }
     }
 
-    index = link.next_out
+    index = next
   }
 }
 
@@ -71,14 +71,14 @@ fn Dates.resolve_doubts(edit self, day: Day) {
     keeper = offered_link(doubt)
     @doubts.pop(is_better)
     link = @graph.link(keeper)
-    if @offer(keeper) < day { @replace_keeper(link.target, link.next_in) }
+    if @offer(keeper) < day { @replace_keeper(link.target, @graph.next_in(keeper)) }
   }
 }
 
 // A source whose day is `final_from` or later won't lose it, so only the best of their offers is
 // needed. Any other source may still come loose.
 fn Dates.queue_offers_to(edit self, node: NodeIndex, final_from: Day) {
-  var best = no_link, best_day = unreached, index = @graph.node(node).first_in
+  var best = no_link, best_day = unreached, index = @graph.first_in(node)
   while index != no_link {
     link = @graph.link(index)
     day = @offer(index)
@@ -90,7 +90,7 @@ fn Dates.queue_offers_to(edit self, node: NodeIndex, final_from: Day) {
       }
     }
 
-    index = link.next_in
+    index = @graph.next_in(index)
   }
 
   if best != no_link { @queue_offer(best, best_day) }

@@ -46,12 +46,9 @@ pub fn Slots.insert(edit self, value: T) -> Index<T>? {
   claim (result is none) == (old self).is_full()
   claim if result is none { identical(self, old self) }
   claim if result is some(index) {
-    not (old self).has(index)
-      and @steps_on(old self, index)
+    @has_added(old self, index)
       and identical(@get(index), some(value))
-      and @count() == (old self).count() + 1
-      and Int(index) <= (old self).extent()
-      and @extent() == max((old self).extent(), Int(index) + 1)
+      and @has_other_values_of(old self, index)
       and makes_newest(old @history, @history, u32(index))
   }
 
@@ -71,8 +68,7 @@ pub fn Slots.insert(edit self, value: T) -> Index<T>? {
 pub fn Slots.remove(edit self, index: Index<T>) {
   proved require @has(index)
   claim never panics
-  claim not @has(index) and @steps_on(old self, index)
-  claim @count() == (old self).count() - 1 and @extent() == (old self).extent()
+  claim @has_removed(old self, index) and @has_other_values_of(old self, index)
   claim @history == old @history
 
   edit slot = @slots[u32(index)]
@@ -126,11 +122,37 @@ pub spec fn Slots.finds(self, handle: Handle<T>) -> Bool {
   @generation(handle.index) == handle.generation
 }
 
-// Whether one slot has moved on to its next generation, and the others are as they were.
+pub spec fn Slots.sum(self, amount: fn(T) -> Int) -> Int { @slots.sum(slot => amount(slot.value)) }
+
+// Whether the same slots are in use as before, under the same handles.
+pub spec fn Slots.has_handles_of(self, before: Slots<T>) -> Bool {
+  @extent() == before.extent()
+    and @count() == before.count()
+    and every index: Index<T> { @generation(index) == before.generation(index) }
+}
+
+pub spec fn Slots.has_added(self, before: Slots<T>, index: Index<T>) -> Bool {
+  not before.has(index)
+    and @steps_on(before, index)
+    and @count() == before.count() + 1
+    and Int(index) <= before.extent()
+    and @extent() == max(before.extent(), Int(index) + 1)
+}
+
+pub spec fn Slots.has_removed(self, before: Slots<T>, index: Index<T>) -> Bool {
+  before.has(index)
+    and @steps_on(before, index)
+    and @count() == before.count() - 1
+    and @extent() == before.extent()
+}
+
+// Whether one slot has moved on to its next generation, and no other has.
 pub spec fn Slots.steps_on(self, before: Slots<T>, index: Index<T>) -> Bool {
-  @generation(index) == before.generation(index) + 1 and every other: Index<T> {
-    other == index
-      or (@generation(other) == before.generation(other)
-        and identical(@get(other), before.get(other)))
+  every other: Index<T> {
+    @generation(other) == before.generation(other) + Int(other == index)
   }
+}
+
+pub spec fn Slots.has_other_values_of(self, before: Slots<T>, index: Index<T>) -> Bool {
+  every other: Index<T> { other == index or identical(@get(other), before.get(other)) }
 }

@@ -14,19 +14,19 @@ const max_climb = 16
 // shared node that loses one keeper after another doesn't pass the same useless links each time.
 fn Dates.find_spare(edit self, node: NodeIndex, next_in: LinkIndex) -> LinkIndex {
   day = @graph.node(node).last_day
-  first = @graph.node(node).first_in
+  first = @graph.first_in(node)
   if first == no_link { return no_link }
 
   start = if next_in == no_link { first } else { next_in }
   var index = start
   loop {
-    link = @graph.link(index)
-    @graph.links.prefetch(link.next_in)
+    (link, next) = (@graph.link(index), @graph.next_in(index))
+    @graph.links.prefetch(next)
     if link.expiry >= day and @offer(index) == day and @rank_ahead(link.source, node) {
       return index
     }
 
-    index = if link.next_in == no_link { first } else { link.next_in }
+    index = if next == no_link { first } else { next }
     if index == start { return no_link }
   }
 }
@@ -54,7 +54,7 @@ fn Dates.rank_ahead(edit self, source: NodeIndex, node: NodeIndex) -> Bool {
 
   at = source
   for step in 1..=steps {
-    @graph.node(at).rank = rank - step
+    @graph.set_node(at, day, @graph.node(at).keeper, rank - step)
     at = @kept_by(at) else break
   }
 
