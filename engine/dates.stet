@@ -8,17 +8,7 @@ part repair, spares
 import ./calendar { Calendar }
 import ./days { DatedDay, Day, forever, unreached }
 import ./graph { Graph, LinkIndex, NodeIndex, no_link }
-
-// A day above a link's index, so that one comparison orders two offers.
-type Offer = u64
-
-fn pack_offer(link: LinkIndex, day: Day) -> Offer { (u64(day) << 32) | u64(link) }
-
-fn offered_link(offer: Offer) -> LinkIndex { LinkIndex.wrap(offer) }
-
-fn offered_day(offer: Offer) -> Day { Day(offer >> 32) }
-
-fn is_better(a: Offer, b: Offer) -> Bool { a > b }
+import ./offers { Offers }
 
 pub type Dates {
   pub readonly graph: Graph,
@@ -26,10 +16,10 @@ pub type Dates {
   pub readonly nodes_due: Calendar,
   links_due: Calendar,
   // The rest is an update's working space, which is kept only to reuse its memory.
-  offers: Heap<Offer> = Heap(),
+  offers: Offers = Offers.new(),
   settled: Deque<NodeIndex> = Deque(),
   loose: List<NodeIndex> = [],
-  doubts: Heap<Offer> = Heap(),
+  doubts: Offers = Offers.new(),
   climb_allowance: Int = 0,
 }
 
@@ -156,10 +146,9 @@ fn Dates.settle(edit self, index: NodeIndex, day: Day, keeper: LinkIndex, rank: 
 fn Dates.spread(edit self, floor: Day = unreached) {
   loop {
     while @settled.pop_front() is some(node) { @make_offers(node) }
-    best = @offers.peek() else return
-    (link, day) = (offered_link(best), offered_day(best))
+    day = @offers.best_day()
     if day <= floor { return }
-    @offers.pop(is_better)
+    link = @offers.pop()
 
     // A repair may have taken the source's day away while the offer waited.
     if @offer(link) == day { @consider(link, day) }
@@ -176,13 +165,9 @@ fn Dates.make_offers(edit self, node: NodeIndex) {
       // No waiting offer can beat this one, so it skips the heap.
       @consider(index, day)
     } else if link.expiry > @graph.node(link.target).last_day {
-      @queue_offer(index, link.expiry)
+      @offers.push(index, link.expiry)
     }
 
     index = next
   }
-}
-
-fn Dates.queue_offer(edit self, link: LinkIndex, day: Day) {
-  @offers.push(pack_offer(link, day), is_better)
 }

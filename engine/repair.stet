@@ -25,7 +25,7 @@ fn Dates.repair(edit self, first: NodeIndex, next_in: LinkIndex) {
     for at in start..done { @queue_offers_to(@loose[at], day) }
 
     // An offer for the next day in doubt has to wait, as it may come from a node that's in doubt.
-    day = @next_day_in_doubt()
+    day = @doubts.best_day()
     @spread(floor: day)
     @resolve_doubts(day)
   }
@@ -54,7 +54,7 @@ fn Dates.check_those_kept_by(edit self, node: NodeIndex, old_day: Day) {
     @graph.links.prefetch(next)
     if @graph.node(link.target).keeper == index {
       if link.expiry < old_day {
-        @doubts.push(pack_offer(index, link.expiry), is_better)
+        @doubts.push(index, link.expiry)
       } else {
         @replace_keeper(link.target, @graph.next_in(index))
       }
@@ -64,12 +64,9 @@ fn Dates.check_those_kept_by(edit self, node: NodeIndex, old_day: Day) {
   }
 }
 
-fn Dates.next_day_in_doubt(self) -> Day { @doubts.peek().map(offered_day) else unreached }
-
 fn Dates.resolve_doubts(edit self, day: Day) {
-  while @doubts.peek() is some(doubt) and offered_day(doubt) == day {
-    keeper = offered_link(doubt)
-    @doubts.pop(is_better)
+  while day != unreached and @doubts.best_day() == day {
+    keeper = @doubts.pop()
     link = @graph.link(keeper)
     if @offer(keeper) < day { @replace_keeper(link.target, @graph.next_in(keeper)) }
   }
@@ -86,12 +83,12 @@ fn Dates.queue_offers_to(edit self, node: NodeIndex, final_from: Day) {
       if @graph.node(link.source).last_day >= final_from {
         (best, best_day) = (index, day)
       } else {
-        @queue_offer(index, day)
+        @offers.push(index, day)
       }
     }
 
     index = @graph.next_in(index)
   }
 
-  if best != no_link { @queue_offer(best, best_day) }
+  if best != no_link { @offers.push(best, best_day) }
 }
