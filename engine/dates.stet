@@ -3,7 +3,7 @@
 // A link *offers* its target the earlier of its own expiry and its source's last day. A node's last
 // day is its best offer, and the link that made it is its *keeper*. Following keepers backward
 // always ends at an open case, which is why a loop can't keep itself.
-part repair, spares
+part repair, rules, spares
 
 import ./calendar { Calendar }
 import ./days { DatedDay, Day, forever, unreached }
@@ -24,12 +24,21 @@ pub type Dates {
 }
 
 pub fn Dates.new(today: DatedDay) -> Dates {
+  claim result.is_valid() and result.today() == today
+  claim result.graph.nodes.extent() == 0 and result.graph.nodes.count() == 0
+  claim every node: NodeIndex { not result.graph.has_node(node) }
+  claim every link: LinkIndex { not result.graph.has_link(link) }
+
   Dates { graph: Graph.new(), nodes_due: Calendar.new(today), links_due: Calendar.new(today) }
 }
 
 pub fn Dates.today(self) -> DatedDay { @nodes_due.today }
 
 pub fn Dates.is_open_case(self, node: NodeIndex) -> Bool {
+  proved require @graph.has_node(node)
+  claim never panics
+  claim result == is_open(@graph, node)
+
   @graph.node(node).last_day == forever and @graph.node(node).keeper == no_link
 }
 
@@ -47,12 +56,32 @@ pub fn Dates.chain(self, node: NodeIndex) -> List<LinkIndex> {
 
 // Adds a node that nothing reaches yet, or returns none if there's no room.
 pub fn Dates.add_node(edit self) -> NodeIndex? {
+  proved require @is_valid()
+  claim never panics
+  claim terminates
+  claim @is_valid() and @today() == (old self).today() and has_same_cases(@graph, old @graph)
+  claim identical(@graph.links, old @graph.links)
+  claim (result is none) == (old @graph.nodes).is_full()
+  claim if result is some(node) {
+    @graph.nodes.has_added(old @graph.nodes, node)
+  } else {
+    identical(self, old self)
+  }
+
   node = try @graph.add_node()
   @nodes_due.file(u32(node), @today())
   node
 }
 
 pub fn Dates.open_case(edit self, node: NodeIndex) {
+  proved require @is_valid() and @graph.has_node(node)
+  claim never panics except [shifted]
+  claim terminates
+  claim @is_valid() and @today() == (old self).today() and @graph.has_shape_of(old @graph)
+  claim every each: NodeIndex {
+    is_open(@graph, each) == (each == node or is_open(old @graph, each))
+  }
+
   if @graph.node(node).last_day == forever {
     // It keeps its rank, which is below those of the nodes that it keeps.
     @graph.set_node(node, forever, no_link, @graph.node(node).rank)
@@ -60,6 +89,8 @@ pub fn Dates.open_case(edit self, node: NodeIndex) {
   }
 
   @settle(node, forever, no_link, rank: 0)
+  prove every link: LinkIndex { @is_handled(link) }
+  prove every each: NodeIndex { not is_stranded(@graph, each) and @is_filed(each) }
   @spread()
 }
 
@@ -69,17 +100,44 @@ pub fn Dates.close_case(edit self, node: NodeIndex) {
 
 // Returns none if there's no room.
 pub fn Dates.add_link(edit self, source: NodeIndex, target: NodeIndex, expiry: Day) -> LinkIndex? {
-  require expiry >= @today()
+  proved require @is_valid() and @graph.has_node(source) and @graph.has_node(target)
+  proved require is_current(expiry, @today())
+  claim never panics except [shifted]
+  claim terminates
+  claim @is_valid() and @today() == (old self).today() and has_same_cases(@graph, old @graph)
+  claim @graph.nodes.has_handles_of(old @graph.nodes)
+  claim (result is none) == (old @graph.links).is_full()
+  claim if result is some(link) {
+    @graph.links.has_added(old @graph.links, link)
+      and @graph.source(link) == source
+      and @graph.target(link) == target
+      and @graph.expiry(link) == expiry
+      and every other: LinkIndex { other == link or @graph.has_same_link(old @graph, other) }
+  } else {
+    identical(self, old self)
+  }
 
   link = try @graph.add_link(source, target, expiry)
+  @links_due.file(u32(link), expiry)
   @take_effect(link)
   link
 }
 
 pub fn Dates.extend_link(edit self, link: LinkIndex, expiry: Day) {
-  proved require @graph.has_link(link) and expiry >= @graph.expiry(link)
+  proved require @is_valid() and @graph.has_link(link)
+  proved require expiry >= @graph.expiry(link) and days.is_expiry(expiry)
+  claim never panics except [shifted]
+  claim terminates
+  claim @is_valid() and @today() == (old self).today() and has_same_cases(@graph, old @graph)
+  claim @graph.nodes.has_handles_of(old @graph.nodes)
+    and @graph.links.has_handles_of(old @graph.links)
+  claim @graph.source(link) == (old @graph).source(link)
+    and @graph.target(link) == (old @graph).target(link)
+  claim @graph.expiry(link) == expiry
+  claim every other: LinkIndex { other == link or @graph.has_same_link(old @graph, other) }
 
   @graph.set_expiry(link, expiry)
+  @links_due.file(u32(link), expiry)
   @take_effect(link)
 }
 
@@ -112,28 +170,64 @@ fn Dates.discard_link(edit self, link: LinkIndex) {
   @graph.remove_link(link)
 }
 
-// Files a link that's new or has been extended, and passes on what it now offers.
+// Passes on what a link offers, now that it's new or has been extended.
 fn Dates.take_effect(edit self, link: LinkIndex) {
-  @links_due.file(u32(link), @graph.link(link).expiry)
+  proved require @graph.has_link(link) and is_ranked(@graph) and @links_are_filed() and @is_idle()
+  proved require every other: LinkIndex { other == link or is_respected(@graph, other) }
+  proved require every node: NodeIndex { not is_stranded(@graph, node) and @is_filed(node) }
+  claim never panics except [shifted]
+  claim terminates
+  claim @is_valid() and @today() == (old self).today() and has_same_cases(@graph, old @graph)
+  claim @graph.has_shape_of(old @graph)
+
   @consider(link, @offer(link))
   @spread()
 }
 
 inline fn Dates.offer(self, index: LinkIndex) -> Day {
+  proved require @graph.has_link(index)
+  claim never panics
+  claim result == offer_of(@graph, index)
+
   link = @graph.link(index)
   min(link.expiry, @graph.node(link.source).last_day)
 }
 
 // Gives a link's target this day, if that's an improvement.
 inline fn Dates.consider(edit self, index: LinkIndex, day: Day) {
+  proved require @graph.has_link(index) and day == offer_of(@graph, index)
+  proved require @can_spread() and is_past_stranded(@graph, day)
+  claim never panics except [shifted]
+  claim terminates
+  claim @can_spread() and @has_risen_from(old self) and @rise_left() <= (old self).rise_left()
+  claim is_respected(@graph, index) and every link: LinkIndex { @stays_handled(old self, link) }
+  claim @graph.day(@graph.source(index)) == (old @graph).day(@graph.source(index))
+
   link = @graph.link(index)
   if day > @graph.node(link.target).last_day {
-    @settle(link.target, day, index, @graph.node(link.source).rank + 1)
+    @settle(link.target, day, index, shifted(@graph.node(link.source).rank, 1))
   }
 }
 
 // Gives a node its final day for this update. `spread` then passes that on.
 fn Dates.settle(edit self, index: NodeIndex, day: Day, keeper: LinkIndex, rank: Int) {
+  proved require @graph.has_node(index) and day > @graph.day(index)
+  claim never panics
+  claim terminates
+  claim @graph.has_shape_of(old @graph) and @today() == (old self).today()
+  claim @graph.day(index) == day and @graph.keeper(index) == keeper and @graph.rank(index) == rank
+  claim @is_filed(index) and @rise_left() <= (old self).rise_left()
+  claim every node: NodeIndex {
+    @is_settled(node) == (node == index or (old self).is_settled(node))
+  }
+
+  claim every other: NodeIndex {
+    if other != index {
+      @graph.has_same_node(old @graph, other)
+        and @nodes_due.due(u32(other)) == (old @nodes_due).due(u32(other))
+    }
+  }
+
   @graph.set_node(index, day, keeper, rank)
   @graph.links.prefetch(@graph.first_out(index))
   @nodes_due.file(u32(index), day)
@@ -144,30 +238,104 @@ fn Dates.settle(edit self, index: NodeIndex, day: Day, keeper: LinkIndex, rank: 
 // best offer is always taken first, so no node is settled twice.
 // Offers of `floor` or earlier are left waiting.
 fn Dates.spread(edit self, floor: Day = unreached) {
-  loop {
-    while @settled.pop_front() is some(node) { @make_offers(node) }
-    day = @offers.best_day()
-    if day <= floor { return }
-    link = @offers.pop()
+  proved require @can_spread()
+  proved require every node: NodeIndex {
+    if is_stranded(@graph, node) { @graph.day(node) <= floor }
+  }
 
-    // A repair may have taken the source's day away while the offer waited.
-    if @offer(link) == day { @consider(link, day) }
+  claim never panics except [shifted]
+  claim terminates
+  claim @can_spread() and @has_risen_from(old self)
+  claim every link: LinkIndex { @stays_handled(old self, link) }
+  claim @settled.size == 0 and @offers.has_none_after(floor)
+
+  loop {
+    invariant @can_spread() and @has_risen_from(old self)
+    invariant every link: LinkIndex { @stays_handled(old self, link) }
+    decreases (@rise_left(), @offers.size())
+
+    if @settled.size > 0 {
+      @make_offers()
+    } else if @offers.best_day() > floor {
+      @take_best_offer()
+    } else {
+      return
+    }
   }
 }
 
-fn Dates.make_offers(edit self, node: NodeIndex) {
+inline fn Dates.take_best_offer(edit self) {
+  proved require @can_spread() and @offers.best_day() > unreached
+  proved require is_past_stranded(@graph, @offers.best_day())
+  claim never panics except [shifted]
+  claim terminates
+  claim @can_spread() and @has_risen_from(old self)
+  claim every link: LinkIndex { @stays_handled(old self, link) }
+  claim @rise_left() <= (old self).rise_left() and @offers.size() < (old @offers).size()
+
+  day = @offers.best_day()
+  link = @offers.pop()
+
+  // A repair may have taken the source's day away while the offer waited.
+  if @offer(link) == day { @consider(link, day) }
+}
+
+// Passes on the day of the node that was settled first.
+fn Dates.make_offers(edit self) {
+  proved require @can_spread() and @settled.size > 0
+  claim never panics except [shifted]
+  claim terminates
+  claim @can_spread() and @has_risen_from(old self) and @rise_left() < (old self).rise_left()
+  claim every link: LinkIndex { @stays_handled(old self, link) }
+
+  node = @settled.pop_front() else never
+  prove every each: NodeIndex {
+    (old self).is_settled(each) == (each == node or @is_settled(each))
+  }
+
   day = @graph.node(node).last_day
   var index = @graph.first_out(node)
   while index != no_link {
-    (link, next) = (@graph.link(index), @graph.next_out(index))
-    @graph.links.prefetch(next)
-    if link.expiry >= day {
-      // No waiting offer can beat this one, so it skips the heap.
-      @consider(index, day)
-    } else if link.expiry > @graph.node(link.target).last_day {
-      @offers.push(index, link.expiry)
+    invariant @can_spread() and @has_risen_from(old self) and @rise_left() < (old self).rise_left()
+    invariant @graph.day(node) == day and is_past_stranded(@graph, day)
+    invariant index == no_link or @graph.leaves(index, node)
+    invariant every link: LinkIndex {
+      @stays_handled(old self, link)
+        or (@graph.leaves(link, node) and @graph.is_to_come(index, link))
     }
 
+    decreases @graph.left_from(index)
+
+    next = @graph.next_out(index)
+    @graph.links.prefetch(next)
+    @make_offer(index, day)
     index = next
   }
+}
+
+// `day` is the day of the link's source.
+inline fn Dates.make_offer(edit self, index: LinkIndex, day: Day) {
+  proved require @graph.has_link(index) and day == @graph.day(@graph.source(index))
+  proved require @can_spread() and is_past_stranded(@graph, day)
+  claim never panics except [shifted]
+  claim terminates
+  claim @can_spread() and @has_risen_from(old self) and @rise_left() <= (old self).rise_left()
+  claim @is_handled(index) and every link: LinkIndex { @stays_handled(old self, link) }
+  claim @graph.day(@graph.source(index)) == day
+
+  link = @graph.link(index)
+  if link.expiry >= day {
+    // No waiting offer can beat this one, so it skips the heap.
+    @consider(index, day)
+  } else if link.expiry > @graph.node(link.target).last_day {
+    @offers.push(index, link.expiry)
+  }
+}
+
+// A rank moves by a few at a time, so it would take centuries of changes for one to overflow. This
+// is the one panic that the proofs allow.
+inline fn shifted(rank: Int, change: Int) -> Int {
+  claim result == rank + change
+
+  rank + change
 }

@@ -24,8 +24,11 @@ pub const forever: Day = 0xffff_ffff
 // Shifts the earliest Date, in the year 0, to day 1.
 const offset = 719_529
 
-// A day that stands for a Date, up to the end of the year 9999.
-pub type DatedDay = Day where 1 <= it <= 3_652_425
+// The end of the year 9999.
+const last_dated = 3_652_425
+
+// A day that stands for a Date.
+pub type DatedDay = Day where 1 <= it <= last_dated
 
 pub fn from_date(date: Date) -> DatedDay { Day(date.day_number() + offset) }
 
@@ -41,6 +44,9 @@ pub fn Day.date(self) -> Date { Date.from_day_number(Int(self) - offset) }
 pub fn Day.expiry(self) -> Expiry {
   if self == forever { :indefinite } else { :through(@date()) }
 }
+
+// Whether a day stands for a date or for "indefinitely".
+pub spec fn is_expiry(day: Day) -> Bool { 1 <= day <= last_dated or day == forever }
 
 pub proof fn expiry_is_stored_exactly(expiry: Expiry) {
   claim from_expiry(expiry).expiry() == expiry

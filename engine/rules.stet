@@ -1,0 +1,141 @@
+// What has to be true of the dates, between changes and during them. None of this is compiled.
+part of dates
+
+// What holds between changes. The first three lines make each node's day the one that would be
+// calculated from scratch: no chain outlasts it, and its keepers form a chain that lasts that long.
+pub spec fn Dates.is_valid(self) -> Bool {
+  (every link: LinkIndex { is_respected(@graph, link) })
+    and (every node: NodeIndex { not is_stranded(@graph, node) })
+    and is_ranked(@graph)
+    and (every node: NodeIndex { @is_filed(node) })
+    and @links_are_filed()
+    and @is_idle()
+}
+
+pub spec fn is_open(graph: Graph, node: NodeIndex) -> Bool {
+  graph.day(node) == forever and graph.keeper(node) == no_link
+}
+
+pub spec fn has_same_cases(graph: Graph, before: Graph) -> Bool {
+  every node: NodeIndex { is_open(graph, node) == is_open(before, node) }
+}
+
+// The last day on which a node is kept. One that nothing reaches is kept through today.
+pub spec fn Dates.kept_through(self, node: NodeIndex) -> Day { max(@graph.day(node), @today()) }
+
+spec fn offer_of(graph: Graph, link: LinkIndex) -> Day {
+  min(graph.expiry(link), graph.day(graph.source(link)))
+}
+
+// Whether a link offers no more than its target has.
+pub spec fn is_respected(graph: Graph, link: LinkIndex) -> Bool {
+  not graph.has_link(link) or offer_of(graph, link) <= graph.day(graph.target(link))
+}
+
+// The source of a node's keeper.
+spec fn parent(graph: Graph, node: NodeIndex) -> NodeIndex { graph.source(graph.keeper(node)) }
+
+// Whether a node still has a day that its parent has lost.
+spec fn is_stranded(graph: Graph, node: NodeIndex) -> Bool {
+  graph.keeper(node) != no_link and graph.day(parent(graph, node)) < graph.day(node)
+}
+
+// Whether a node's keeper leads to it, lasts as long as it does, and doesn't close a loop.
+spec fn is_ranked_at(graph: Graph, node: NodeIndex) -> Bool {
+  (day, keeper, above) = (graph.day(node), graph.keeper(node), parent(graph, node))
+  if keeper == no_link { return day == unreached or day == forever }
+
+  graph.enters(keeper, node)
+    and unreached < day <= graph.expiry(keeper)
+    and (graph.day(above) != day or graph.rank(above) < graph.rank(node))
+}
+
+spec fn is_ranked(graph: Graph) -> Bool {
+  opaque
+
+  every node: NodeIndex { is_ranked_at(graph, node) }
+}
+
+spec fn Dates.is_filed(self, node: NodeIndex) -> Bool {
+  @nodes_due.due(u32(node)) == if @graph.has_node(node) { @kept_through(node) } else { forever }
+}
+
+spec fn Dates.links_are_filed(self) -> Bool {
+  @links_due.today == @today() and are_filed(@graph, @links_due)
+}
+
+spec fn are_filed(graph: Graph, calendar: Calendar) -> Bool {
+  every link: LinkIndex {
+    if graph.has_link(link) {
+      calendar.due(u32(link)) == graph.expiry(link)
+        and is_current(graph.expiry(link), calendar.today)
+    } else {
+      calendar.due(u32(link)) == forever
+    }
+  }
+}
+
+// Whether this stands for an expiry that hasn't passed.
+pub spec fn is_current(day: Day, today: Day) -> Bool { today <= day and days.is_expiry(day) }
+
+spec fn Dates.is_idle(self) -> Bool {
+  @settled.size == 0 and @offers.is_empty() and @doubts.is_empty()
+}
+
+// While days rise
+
+// Whether a link is respected, or will be looked at before `spread` is done with its offer.
+spec fn Dates.is_handled(self, link: LinkIndex) -> Bool {
+  is_respected(@graph, link)
+    or @is_settled(@graph.source(link))
+    or @offers.has(link, offer_of(@graph, link))
+}
+
+// Whether this link is handled, unless it wasn't before and its offer hasn't changed.
+spec fn Dates.stays_handled(self, before: Dates, link: LinkIndex) -> Bool {
+  @is_handled(link)
+    or (not before.is_handled(link) and offer_of(@graph, link) == offer_of(before.graph, link))
+}
+
+spec fn Dates.is_settled(self, node: NodeIndex) -> Bool { @settled.items().has(node) }
+
+// Giving a node the very day of one that it has stranded could close a loop. A later day can't.
+spec fn is_past_stranded(graph: Graph, day: Day) -> Bool {
+  every node: NodeIndex {
+    if is_stranded(graph, node) { graph.day(node) < day }
+  }
+}
+
+spec fn Dates.can_spread(self) -> Bool {
+  is_ranked(@graph) and @has_real_offers() and every node: NodeIndex {
+    if @is_settled(node) {
+      @graph.has_node(node) and is_past_stranded(@graph, @graph.day(node))
+    }
+  }
+}
+
+spec fn Dates.has_real_offers(self) -> Bool {
+  every link: LinkIndex {
+    every day: Day {
+      if @offers.has(link, day) { @graph.has_link(link) }
+    }
+  }
+}
+
+// Whether each node is as it was, or has a later day from a keeper that really offers it.
+spec fn Dates.has_risen_from(self, before: Dates) -> Bool {
+  @graph.has_shape_of(before.graph) and @today() == before.today() and every node: NodeIndex {
+    if @graph.day(node) == before.graph.day(node) {
+      @graph.keeper(node) == before.graph.keeper(node)
+        and @nodes_due.due(u32(node)) == before.nodes_due.due(u32(node))
+    } else {
+      @graph.day(node) > before.graph.day(node)
+        and @graph.keeper(node) != no_link
+        and not is_stranded(@graph, node)
+        and @is_filed(node)
+    }
+  }
+}
+
+// This falls whenever a settled node makes its offers, so spreading ends.
+spec fn Dates.rise_left(self) -> Int { @graph.headroom() + @settled.size }
