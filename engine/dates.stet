@@ -7,7 +7,7 @@ part repair, rules, spares
 
 import ./calendar { Calendar }
 import ./days { DatedDay, Day, forever, unreached }
-import ./graph { Graph, LinkIndex, NodeIndex, no_link }
+import ./graph { Graph, LinkIndex, Node, NodeIndex, no_link }
 import ./offers { Offers }
 
 pub type Dates {
@@ -20,7 +20,7 @@ pub type Dates {
   settled: Deque<NodeIndex> = Deque(),
   loose: List<NodeIndex> = [],
   doubts: Offers = Offers.new(),
-  climb_allowance: Int = 0,
+  climb_allowance: Steps = 0,
 }
 
 pub fn Dates.new(today: DatedDay) -> Dates {

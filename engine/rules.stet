@@ -139,3 +139,40 @@ spec fn Dates.has_risen_from(self, before: Dates) -> Bool {
 
 // This falls whenever a settled node makes its offers, so spreading ends.
 spec fn Dates.rise_left(self) -> Int { @graph.headroom() + @settled.size }
+
+// While days fall
+
+// The node in question has lost its keeper, so nothing is asked of that.
+spec fn is_ranked_except(graph: Graph, lost: NodeIndex) -> Bool {
+  every node: NodeIndex { node == lost or is_ranked_at(graph, node) }
+}
+
+spec fn differs_only_in_ranks(graph: Graph, before: Graph) -> Bool {
+  graph.has_shape_of(before)
+    and graph.total_days() == before.total_days()
+    and every node: NodeIndex {
+      graph.day(node) == before.day(node) and graph.keeper(node) == before.keeper(node)
+    }
+}
+
+// Whether `node` can take a keeper from `source` without closing a loop.
+spec fn is_ahead(graph: Graph, source: NodeIndex, node: NodeIndex) -> Bool {
+  graph.day(source) != graph.day(node) or graph.rank(source) < graph.rank(node)
+}
+
+// Whether these are `source` and its ancestors, as far as they're ranked too high to keep `node`.
+spec fn is_climb(graph: Graph, source: NodeIndex, node: NodeIndex, path: [NodeIndex]) -> Bool {
+  (path.size == 0 or path[0] == source)
+    and (every i, at in path {
+      at != node and graph.day(at) == graph.day(node) and graph.rank(at) >= graph.rank(node) - i
+    })
+    and every i in 1..path.size {
+      graph.keeper(path[i - 1]) != no_link and path[i] == parent(graph, path[i - 1])
+    }
+}
+
+// Whether a node with this rank would still come after its parent.
+spec fn can_take_rank(graph: Graph, node: NodeIndex, rank: Int) -> Bool {
+  above = parent(graph, node)
+  graph.keeper(node) == no_link or graph.day(above) != graph.day(node) or graph.rank(above) < rank
+}

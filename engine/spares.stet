@@ -10,9 +10,22 @@ part of dates
 // This only affects speed, since a node whose spare is missed gets its day back from the repair.
 const max_climb = 16
 
+type Steps = Int where 0 <= it <= max_climb
+
 // Returns no_link if there's none. The search goes round from where the old keeper was, so a much
 // shared node that loses one keeper after another doesn't pass the same useless links each time.
 fn Dates.find_spare(edit self, node: NodeIndex, next_in: LinkIndex) -> LinkIndex {
+  proved require @graph.day(node) > unreached and is_ranked_except(@graph, node)
+  proved require next_in == no_link or @graph.enters(next_in, node)
+  claim never panics except [shifted]
+  claim terminates
+  claim differs_only_in_ranks(@graph, old @graph) and is_ranked_except(@graph, node)
+  claim if result != no_link {
+    @graph.enters(result, node)
+      and offer_of(@graph, result) == @graph.day(node)
+      and is_ahead(@graph, @graph.source(result), node)
+  }
+
   day = @graph.node(node).last_day
   first = @graph.first_in(node)
   if first == no_link { return no_link }
@@ -20,6 +33,11 @@ fn Dates.find_spare(edit self, node: NodeIndex, next_in: LinkIndex) -> LinkIndex
   start = if next_in == no_link { first } else { next_in }
   var index = start
   loop {
+    invariant differs_only_in_ranks(@graph, old @graph) and is_ranked_except(@graph, node)
+    invariant @graph.enters(index, node)
+    invariant @graph.is_to_come(start, index) or @graph.is_to_come(index, start)
+    decreases (Int(@graph.is_to_come(start, index)), @graph.left_from(index))
+
     (link, next) = (@graph.link(index), @graph.next_in(index))
     @graph.links.prefetch(next)
     if link.expiry >= day and @offer(index) == day and @rank_ahead(link.source, node) {
@@ -34,16 +52,35 @@ fn Dates.find_spare(edit self, node: NodeIndex, next_in: LinkIndex) -> LinkIndex
 // Tries to show that `source` isn't behind `node`. If its rank is too high for that, this climbs
 // its chain, and lowers the ranks there. That lets a large folder move deeper without a repair.
 fn Dates.rank_ahead(edit self, source: NodeIndex, node: NodeIndex) -> Bool {
+  proved require @graph.has_node(source) and @graph.day(node) > unreached
+  proved require is_ranked_except(@graph, node)
+  claim never panics except [shifted]
+  claim terminates
+  claim differs_only_in_ranks(@graph, old @graph) and is_ranked_except(@graph, node)
+  claim if result { is_ahead(@graph, source, node) }
+
   day = @graph.node(node).last_day
   rank = @graph.node(node).rank
-  var at = source, steps = 0
-  while @graph.node(at).last_day == day and @graph.node(at).rank >= rank - steps {
+  var at = source, steps: Steps = 0
+  spec var path = List<NodeIndex>()
+  while @graph.node(at).last_day == day and @graph.node(at).rank >= shifted(rank, -steps) {
+    invariant steps == path.size and steps <= @climb_allowance and @graph.has_node(at)
+    invariant is_climb(@graph, source, node, path)
+    invariant if steps == 0 {
+      at == source
+    } else {
+      @graph.keeper(path[steps - 1]) != no_link and at == parent(@graph, path[steps - 1])
+    }
+
+    decreases max_climb - steps
+
     if at == node or steps == @climb_allowance {
       @climb_allowance -= steps
       return false
     }
 
     steps += 1
+    spec path = path + [at]
     at = @kept_by(at) else break
   }
 
@@ -52,16 +89,51 @@ fn Dates.rank_ahead(edit self, source: NodeIndex, node: NodeIndex) -> Bool {
     return false
   }
 
-  at = source
-  for step in 1..=steps {
-    @graph.set_node(at, day, @graph.node(at).keeper, rank - step)
-    at = @kept_by(at) else break
-  }
-
+  if steps > 0 { @lower_ranks(source, node, steps, proof_only(path)) }
   true
 }
 
+// Ranks `source` just below `node`, its parent just below that, and so on for some steps.
+fn Dates.lower_ranks(
+  edit self,
+  source: NodeIndex,
+  node: NodeIndex,
+  steps: Steps,
+  path: ProofOnly<List<NodeIndex>>,
+) {
+  proved require @graph.day(node) > unreached and is_ranked_except(@graph, node)
+  proved require path.size == steps > 0 and is_climb(@graph, source, node, path)
+  proved require can_take_rank(@graph, path[steps - 1], @graph.rank(node) - steps)
+  claim never panics except [shifted]
+  claim terminates
+  claim differs_only_in_ranks(@graph, old @graph) and is_ranked_except(@graph, node)
+  claim @graph.rank(source) < @graph.rank(node)
+
+  Node { last_day, rank, .. } = @graph.node(node)
+  var at = source
+  for step in 0..steps {
+    invariant differs_only_in_ranks(@graph, old @graph) and @graph.rank(node) == rank
+    invariant every each: NodeIndex { @graph.rank(each) <= (old @graph).rank(each) }
+    invariant every i in step..steps { @graph.rank(path[i]) >= rank - i }
+    invariant step == steps or at == path[step]
+    invariant step == 0 or @graph.rank(source) < rank
+    invariant every each: NodeIndex {
+      each == node
+        or is_ranked_at(@graph, each)
+        or (0 < step < steps and each == path[step - 1] and @graph.rank(each) == rank - step)
+    }
+
+    @graph.set_node(at, last_day, @graph.node(at).keeper, shifted(rank, -1 - step))
+    at = @kept_by(at) else break
+  }
+}
+
 fn Dates.kept_by(self, node: NodeIndex) -> NodeIndex? {
+  proved require @graph.has_node(node)
+  proved require @graph.keeper(node) == no_link or @graph.has_link(@graph.keeper(node))
+  claim never panics
+  claim result == if @graph.keeper(node) == no_link { none } else { some(parent(@graph, node)) }
+
   keeper = @graph.node(node).keeper
   if keeper == no_link { none } else { @graph.link(keeper).source }
 }
