@@ -8,6 +8,7 @@ part repair, rules, spares
 import ./calendar { Calendar }
 import ./days { DatedDay, Day, forever, unreached }
 import ./graph { Graph, LinkIndex, Node, NodeIndex, no_link }
+import ./lists
 import ./offers { Offers }
 
 pub type Dates {
@@ -95,6 +96,14 @@ pub fn Dates.open_case(edit self, node: NodeIndex) {
 }
 
 pub fn Dates.close_case(edit self, node: NodeIndex) {
+  proved require @is_valid() and @graph.has_node(node)
+  claim never panics except [shifted]
+  claim terminates
+  claim @is_valid() and @today() == (old self).today() and @graph.has_shape_of(old @graph)
+  claim every each: NodeIndex {
+    is_open(@graph, each) == (each != node and is_open(old @graph, each))
+  }
+
   if @is_open_case(node) { @repair(node, no_link) }
 }
 
@@ -142,6 +151,14 @@ pub fn Dates.extend_link(edit self, link: LinkIndex, expiry: Day) {
 }
 
 pub fn Dates.remove_link(edit self, link: LinkIndex) {
+  proved require @is_valid() and @graph.has_link(link)
+  claim never panics except [shifted]
+  claim terminates
+  claim @is_valid() and @today() == (old self).today() and has_same_cases(@graph, old @graph)
+  claim @graph.nodes.has_handles_of(old @graph.nodes)
+    and @graph.links.has_removed(old @graph.links, link)
+  claim every other: LinkIndex { other == link or @graph.has_same_link(old @graph, other) }
+
   (target, next_in) = (@graph.link(link).target, @graph.next_in(link))
   @discard_link(link)
   if @graph.node(target).keeper == link { @repair(target, next_in) }
@@ -166,6 +183,13 @@ pub fn Dates.advance(edit self, to: DatedDay, on_free: fn(Graph, NodeIndex, Day)
 }
 
 fn Dates.discard_link(edit self, link: LinkIndex) {
+  proved require @graph.has_link(link) and are_filed(@graph, @links_due)
+  claim never panics
+  claim terminates
+  claim are_filed(@graph, @links_due) and @links_due.today == old @links_due.today
+  claim @graph.has_nodes_of(old @graph) and @graph.links.has_removed(old @graph.links, link)
+  claim every other: LinkIndex { other == link or @graph.has_same_link(old @graph, other) }
+
   @links_due.unfile(u32(link))
   @graph.remove_link(link)
 }

@@ -7,13 +7,19 @@
 pub type History = ProofOnly<List<u32>>
 
 // A number that's higher for an item that was added more recently.
-pub spec fn recency(history: [u32], item: u32) -> Int {
+pub spec fn recency<T: Exact + Equal>(history: [T], item: T) -> Int {
   opaque
 
   claim 0 <= result <= history.size
+  claim result == 0 or history[result - 1] == item
 
   last = history.last() else return 0
   if last == item { history.size } else { recency(history[..history.size - 1], item) }
+}
+
+pub proof fn recency_is_latest<T: Exact + Equal>(history: [T], at: Int) {
+  require 0 <= at < history.size
+  claim recency(history, history[at]) > at
 }
 
 // Whether `after` makes this item the newest, and leaves the others in their order.

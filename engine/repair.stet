@@ -11,72 +11,268 @@ part of dates
 
 // `next_in` is the incoming link after the lost keeper, if there is one.
 fn Dates.repair(edit self, first: NodeIndex, next_in: LinkIndex) {
+  proved require @graph.day(first) > unreached and is_ranked_except(@graph, first)
+  proved require next_in == no_link or @graph.enters(next_in, first)
+  proved require every link: LinkIndex { is_respected(@graph, link) }
+  proved require every node: NodeIndex { node == first or not is_stranded(@graph, node) }
+  proved require (every node: NodeIndex { @is_filed(node) }) and @links_are_filed() and @is_idle()
+  claim never panics except [shifted]
+  claim terminates
+  claim @is_valid() and @today() == (old self).today() and @graph.has_shape_of(old @graph)
+  claim every node: NodeIndex {
+    is_open(@graph, node) == (node != first and is_open(old @graph, node))
+  }
+
   var day = @graph.node(first).last_day, done = 0
   @loose.clear()
   @climb_allowance = max_climb
+  spec cleared = self
+  prove @has_queued(0, Int(day)) and @has_filed_the_rest()
   @replace_keeper(first, next_in)
+  proof falling_keeps_the_rest(cleared, self, day, 0)
+
+  spec begun = @graph
   while day != unreached {
-    start = done
-    while done < @loose.size {
-      @check_those_kept_by(@loose[done], day)
-      done += 1
-    }
+    invariant @is_repairing(day, done) and has_same_cases(@graph, begun)
+    invariant @today() == (old self).today() and @graph.has_shape_of(old @graph)
+    decreases Int(day)
 
-    for at in start..done { @queue_offers_to(@loose[at], day) }
-
-    // An offer for the next day in doubt has to wait, as it may come from a node that's in doubt.
-    day = @doubts.best_day()
-    @spread(floor: day)
-    @resolve_doubts(day)
+    (day, done) = @repair_day(day, done)
   }
 
-  for node in @loose {
-    if @graph.node(node).last_day == unreached { @nodes_due.file(u32(node), @nodes_due.today) }
+  prove every link: LinkIndex {
+    if @is_handled(link) { is_respected(@graph, link) }
   }
+
+  prove every link: LinkIndex { is_respected(@graph, link) }
+  @file_unreached()
+}
+
+// Deals with the nodes that have lost this day, which are the loose ones from `start` on. Returns
+// the next day in doubt, and where its loose nodes start.
+inline fn Dates.repair_day(edit self, day: Day, start: Int) -> (Day, Int) {
+  proved require day != unreached and @is_repairing(day, start)
+  claim never panics except [shifted]
+  claim terminates
+  claim result.0 < day and @is_repairing(result.0, result.1) and has_same_cases(@graph, old @graph)
+  claim @today() == (old self).today() and @graph.has_shape_of(old @graph)
+
+  @check_loose(start, day)
+  proof falling_keeps_the_rest(old self, self, day, start)
+  @queue_offers_to_loose(start, day)
+
+  // An offer for the next day in doubt has to wait, as it may come from a node that's in doubt.
+  (next_day, done) = (@doubts.best_day(), @loose.size)
+  spec queued = self
+  prove next_day < day
+  prove every node: NodeIndex {
+    if is_stranded(@graph, node) { @graph.day(node) <= next_day }
+  }
+
+  @spread(floor: next_day)
+  proof rising_keeps_the_rest(queued, self, Int(day) - 1, Int(next_day))
+  prove @has_checked(done) and has_same_cases(@graph, old @graph)
+  prove every node: NodeIndex {
+    if is_stranded(@graph, node) { @graph.day(node) <= next_day }
+  }
+
+  if next_day != unreached {
+    spec risen = self
+    @resolve_doubts(next_day)
+    proof falling_keeps_the_rest(risen, self, next_day, done)
+  }
+
+  (next_day, done)
 }
 
 // Gives a node a spare link as its keeper, or else makes it loose.
 fn Dates.replace_keeper(edit self, node: NodeIndex, next_in: LinkIndex) {
+  proved require @graph.day(node) > unreached and is_ranked_except(@graph, node)
+  proved require next_in == no_link or @graph.enters(next_in, node)
+  claim never panics except [shifted]
+  claim terminates
+  claim is_ranked(@graph) and not is_stranded(@graph, node)
+  claim @has_fallen_from(old self, (old @graph).day(node))
+  claim every each: NodeIndex {
+    is_open(@graph, each) == (each != node and is_open(old @graph, each))
+  }
+
   spare = @find_spare(node, next_in)
   day = if spare == no_link { unreached } else { @graph.node(node).last_day }
   @graph.set_node(node, day, spare, @graph.node(node).rank)
   if spare == no_link {
     @graph.links.prefetch(@graph.first_out(node))
     @loose.push(node)
+    prove every each: NodeIndex {
+      @loose_at(each) == if each == node { @loose.size } else { (old self).loose_at(each) }
+    }
+  }
+}
+
+// Checks what each loose node from `start` on was keeping, including those that come loose now.
+inline fn Dates.check_loose(edit self, start: Int, day: Day) {
+  proved require @can_loosen(day) and @has_doubts_only_before(day) and @has_checked(start)
+  proved require every node: NodeIndex { @loose_at(node) == 0 or @graph.has_node(node) }
+  claim never panics except [shifted]
+  claim terminates
+  claim @can_loosen(day) and @has_doubts_only_before(day) and @has_checked(@loose.size)
+  claim @has_fallen_from(old self, day) and has_same_cases(@graph, old @graph)
+
+  var done = start
+  while done < @loose.size {
+    invariant @can_loosen(day) and @has_doubts_only_before(day) and @has_checked(done)
+    invariant @has_fallen_from(old self, day) and has_same_cases(@graph, old @graph)
+    decreases @graph.total_days() + @loose.size - done
+
+    proof lists.recency_is_latest(@loose, done)
+    @check_those_kept_by(@loose[done], day)
+    done += 1
   }
 }
 
 // `old_day` is the day that the loose node had.
 fn Dates.check_those_kept_by(edit self, node: NodeIndex, old_day: Day) {
+  proved require @graph.has_node(node) and @graph.day(node) == unreached
+  proved require @can_loosen(old_day) and @has_doubts_only_before(old_day)
+  claim never panics except [shifted]
+  claim terminates
+  claim @can_loosen(old_day) and @has_doubts_only_before(old_day)
+  claim @has_fallen_from(old self, old_day) and has_same_cases(@graph, old @graph)
+  claim every child: NodeIndex {
+    if @is_overlooked(child) { parent(@graph, child) != node }
+  }
+
   var index = @graph.first_out(node)
   while index != no_link {
-    (link, next) = (@graph.link(index), @graph.next_out(index))
-    @graph.links.prefetch(next)
-    if @graph.node(link.target).keeper == index {
-      if link.expiry < old_day {
-        @doubts.push(index, link.expiry)
-      } else {
-        @replace_keeper(link.target, @graph.next_in(index))
+    invariant @can_loosen(old_day) and @has_doubts_only_before(old_day)
+    invariant @has_fallen_from(old self, old_day) and has_same_cases(@graph, old @graph)
+    invariant index == no_link or @graph.leaves(index, node)
+    invariant every child: NodeIndex {
+      if @is_overlooked(child) and parent(@graph, child) == node {
+        @graph.is_to_come(index, @graph.keeper(child))
       }
     }
 
+    decreases @graph.left_from(index)
+
+    next = @graph.next_out(index)
+    @graph.links.prefetch(next)
+    @check_link(index, old_day)
     index = next
   }
 }
 
+inline fn Dates.check_link(edit self, index: LinkIndex, old_day: Day) {
+  proved require @graph.has_link(index) and @graph.day(@graph.source(index)) == unreached
+  proved require @can_loosen(old_day) and @has_doubts_only_before(old_day)
+  claim never panics except [shifted]
+  claim terminates
+  claim @can_loosen(old_day) and @has_doubts_only_before(old_day)
+  claim @has_fallen_from(old self, old_day) and has_same_cases(@graph, old @graph)
+  claim every child: NodeIndex {
+    if @is_overlooked(child) { @graph.keeper(child) != index }
+  }
+
+  link = @graph.link(index)
+  if @graph.node(link.target).keeper != index { return }
+  if link.expiry < old_day {
+    @doubts.push(index, link.expiry)
+  } else {
+    @replace_keeper(link.target, @graph.next_in(index))
+  }
+}
+
 fn Dates.resolve_doubts(edit self, day: Day) {
-  while day != unreached and @doubts.best_day() == day {
-    keeper = @doubts.pop()
-    link = @graph.link(keeper)
-    if @offer(keeper) < day { @replace_keeper(link.target, @graph.next_in(keeper)) }
+  proved require @can_loosen(day) and @doubts.has_none_after(day)
+  claim never panics except [shifted]
+  claim terminates
+  claim @can_loosen(day) and @has_doubts_only_before(day)
+  claim @has_fallen_from(old self, day) and has_same_cases(@graph, old @graph)
+
+  while @doubts.best_day() == day {
+    invariant @can_loosen(day) and @doubts.has_none_after(day)
+    invariant @has_fallen_from(old self, day) and has_same_cases(@graph, old @graph)
+    decreases @doubts.size()
+
+    @resolve_doubt(day)
+  }
+}
+
+inline fn Dates.resolve_doubt(edit self, day: Day) {
+  proved require @can_loosen(day) and @doubts.best_day() == day
+  claim never panics except [shifted]
+  claim terminates
+  claim @can_loosen(day) and @doubts.has_none_after(day) and @doubts.size() < (old @doubts).size()
+  claim @has_fallen_from(old self, day) and has_same_cases(@graph, old @graph)
+
+  keeper = @doubts.pop()
+  node = @graph.link(keeper).target
+
+  // Nothing changes the keeper of a node in doubt, but testing that is much simpler than proving
+  // it.
+  if @offer(keeper) < day and @graph.node(node).keeper == keeper {
+    @replace_keeper(node, @graph.next_in(keeper))
+  }
+}
+
+inline fn Dates.queue_offers_to_loose(edit self, start: Int, day: Day) {
+  proved require 0 <= start <= @loose.size and @has_real_offers()
+  proved require @has_queued(start, Int(day)) and @has_filed_the_rest()
+  claim never panics
+  claim terminates
+  claim @has_real_offers() and @has_queued(@loose.size, Int(day) - 1) and @has_filed_the_rest()
+
+  for at in start..@loose.size {
+    invariant @has_real_offers()
+    invariant every link: LinkIndex {
+      @is_covered(link, Int(day) - 1) or @loose_at(@graph.target(link)) > at
+    }
+
+    proof lists.recency_is_latest(@loose, at)
+    @queue_offers_to(@loose[at], day)
   }
 }
 
 // A source whose day is `final_from` or later won't lose it, so only the best of their offers is
 // needed. Any other source may still come loose.
 fn Dates.queue_offers_to(edit self, node: NodeIndex, final_from: Day) {
+  spec floor = Int(final_from) - 1
+
+  proved require @graph.has_node(node) and @has_real_offers()
+  claim never panics
+  claim terminates
+  claim @has_real_offers()
+  claim every link: LinkIndex {
+    if (old self).is_handled(link) { @is_handled(link) }
+  }
+
+  claim every link: LinkIndex {
+    if @graph.enters(link, node) { @is_covered(link, floor) }
+  }
+
   var best = no_link, best_day = unreached, index = @graph.first_in(node)
   while index != no_link {
+    invariant @has_real_offers() and (index == no_link or @graph.enters(index, node))
+    invariant every link: LinkIndex {
+      if (old self).is_handled(link) { @is_handled(link) }
+    }
+
+    invariant if best == no_link {
+      best_day == unreached
+    } else {
+      @graph.enters(best, node)
+        and unreached < best_day == offer_of(@graph, best)
+        and @graph.day(@graph.source(best)) >= final_from
+    }
+
+    invariant every link: LinkIndex {
+      if @graph.enters(link, node) {
+        @graph.is_to_come(index, link) or @is_handled(link) or offer_of(@graph, link) <= best_day
+      }
+    }
+
+    decreases @graph.left_from(index)
+
     link = @graph.link(index)
     day = @offer(index)
     if day > best_day {
@@ -91,4 +287,25 @@ fn Dates.queue_offers_to(edit self, node: NodeIndex, final_from: Day) {
   }
 
   if best != no_link { @offers.push(best, best_day) }
+  prove every link: LinkIndex {
+    if @graph.enters(link, node) { @is_handled(link) or @stands_in(best, link, floor) }
+  }
+}
+
+// A loose node that got no day back is due today.
+inline fn Dates.file_unreached(edit self) {
+  proved require @has_filed_the_rest()
+  claim never panics
+  claim terminates
+  claim @today() == (old self).today() and every node: NodeIndex { @is_filed(node) }
+
+  for at, node in @loose {
+    invariant @today() == (old self).today()
+    invariant every each: NodeIndex {
+      @is_filed(each) or (@graph.day(each) == unreached and @loose_at(each) > at)
+    }
+
+    proof lists.recency_is_latest(@loose, at)
+    if @graph.node(node).last_day == unreached { @nodes_due.file(u32(node), @nodes_due.today) }
+  }
 }
