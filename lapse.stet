@@ -139,11 +139,14 @@ pub fn Collector.advance(edit self, to: Date) -> List<Freed<T>> fails Refusal {
   if day < @dates.today() { fail :in_the_past }
 
   var freed = List<Freed<T>>()
-  @dates.advance(day, (before, node, last_day) => {
-    value = @values[Int(node)].take() else panic("every node has a value")
-    id = ObjectId { handle: before.nodes.handle(node) }
-    freed.push(Freed { id, value, last_day: last_day.date() })
-  })
+  for each in @dates.advance(day) {
+    value = @values[Int(each.handle.index)].take() else panic("every node has a value")
+    freed.push(Freed {
+      id: ObjectId { handle: each.handle },
+      value,
+      last_day: each.last_day.date(),
+    })
+  }
 
   @size -= freed.size
   freed

@@ -3,13 +3,14 @@
 // A link *offers* its target the earlier of its own expiry and its source's last day. A node's last
 // day is its best offer, and the link that made it is its *keeper*. Following keepers backward
 // always ends at an open case, which is why a loop can't keep itself.
-part repair, rules, spares
+part freeing, repair, rules, spares
 
 import ./calendar { Calendar }
 import ./days { DatedDay, Day, forever, unreached }
 import ./graph { Graph, LinkIndex, Node, NodeIndex, no_link }
 import ./lists
 import ./offers { Offers }
+import ./slots { Handle }
 
 pub type Dates {
   pub readonly graph: Graph,
@@ -45,10 +46,32 @@ pub fn Dates.is_open_case(self, node: NodeIndex) -> Bool {
 
 // Returns the links of a node's best chain, from the open case onward.
 pub fn Dates.chain(self, node: NodeIndex) -> List<LinkIndex> {
+  proved require @is_valid() and @graph.day(node) != unreached
+  claim never panics
+  claim terminates
+  claim every link in result {
+    @graph.has_link(link) and @graph.expiry(link) >= @graph.day(node)
+  }
+
+  claim is_open(@graph, if result.size == 0 { node } else { @graph.source(result[0]) })
+  claim every i, link in result {
+    @graph.target(link) == if i + 1 == result.size { node } else { @graph.source(result[i + 1]) }
+  }
+
   var links = List<LinkIndex>(), at = node
   while @graph.node(at).keeper != no_link {
-    links.push(@graph.node(at).keeper)
-    at = @graph.link(@graph.node(at).keeper).source
+    invariant @graph.day(at) >= @graph.day(node)
+    invariant at == if links.size == 0 { node } else { @graph.source(links[links.size - 1]) }
+    invariant every i, link in links {
+      @graph.enters(link, if i == 0 { node } else { @graph.source(links[i - 1]) })
+        and @graph.expiry(link) >= @graph.day(node)
+    }
+
+    decreases depth(@graph, at)
+
+    keeper = @graph.node(at).keeper
+    links.push(keeper)
+    at = @graph.link(keeper).source
   }
 
   links.reverse()
@@ -162,24 +185,6 @@ pub fn Dates.remove_link(edit self, link: LinkIndex) {
   (target, next_in) = (@graph.link(link).target, @graph.next_in(link))
   @discard_link(link)
   if @graph.node(target).keeper == link { @repair(target, next_in) }
-}
-
-// Moves on to a day, and frees the nodes whose last day was before it, earliest first. Each is
-// shown to `on_free`, with that last day, while it's still in the graph.
-//
-// No date has to be worked out again. The whole chain of a node that stays lasts at least as long
-// as the node does, so none of it is removed here.
-pub fn Dates.advance(edit self, to: DatedDay, on_free: fn(Graph, NodeIndex, Day)) {
-  for link in @links_due.advance(to) { @graph.remove_link(LinkIndex(link)) }
-
-  left = @today()
-  for item in @nodes_due.advance(to) {
-    node = NodeIndex(item)
-    on_free(@graph, node, max(@graph.node(node).last_day, left))
-    while @graph.first_out(node) != no_link { @discard_link(@graph.first_out(node)) }
-    while @graph.first_in(node) != no_link { @discard_link(@graph.first_in(node)) }
-    @graph.remove_node(node)
-  }
 }
 
 fn Dates.discard_link(edit self, link: LinkIndex) {

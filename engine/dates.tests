@@ -72,13 +72,7 @@ test "a link back from a node's own chain is never a spare" {
   keeper = dates.link(case, folder)
   dates.link(dates.hang_chain(folder, length), folder)
   dates.remove_link(keeper)
-  expect dates.advance_count(2) == length + 1
-}
-
-fn Dates.advance_count(edit self, to: Day) -> Int {
-  var count = 0
-  @advance(to, (_, _, _) => { count += 1 })
-  count
+  expect dates.advance(2).size == length + 1
 }
 
 // No link offers more than its target has, so no chain outlasts a node's day.

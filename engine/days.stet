@@ -25,7 +25,7 @@ pub const forever: Day = 0xffff_ffff
 const offset = 719_529
 
 // The end of the year 9999.
-const last_dated = 3_652_425
+pub const last_dated = 3_652_425
 
 // A day that stands for a Date.
 pub type DatedDay = Day where 1 <= it <= last_dated

@@ -359,6 +359,20 @@ pub spec fn Graph.has_nodes_of(self, before: Graph) -> Bool {
   @nodes.has_handles_of(before.nodes) and every node: NodeIndex { @has_same_node(before, node) }
 }
 
+// Whether links have only been removed, and the rest are as they were.
+pub spec fn Graph.has_only_lost_links(self, before: Graph) -> Bool {
+  @links.has_only_lost(before.links) and every link: LinkIndex {
+    if @has_link(link) { @has_same_link(before, link) }
+  }
+}
+
+// The same of nodes.
+pub spec fn Graph.has_only_lost_nodes(self, before: Graph) -> Bool {
+  @nodes.has_only_lost(before.nodes) and every node: NodeIndex {
+    if @has_node(node) { @has_same_node(before, node) }
+  }
+}
+
 // Whether only days, keepers and ranks have changed.
 pub spec fn Graph.has_shape_of(self, before: Graph) -> Bool {
   identical(@links, before.links) and @nodes.has_handles_of(before.nodes)

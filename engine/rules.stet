@@ -82,6 +82,25 @@ spec fn Dates.is_idle(self) -> Bool {
   @settled.size == 0 and @offers.is_empty() and @doubts.is_empty()
 }
 
+// A number that falls from each node to its parent, so following keepers comes to an end.
+spec fn depth(graph: Graph, node: NodeIndex) -> Int {
+  (Int(forever) - Int(graph.day(node))) * (1 << 64) + graph.rank(node) - Int.min_value()
+}
+
+// A node's day is always some link's expiry, so it's a date that hasn't passed, or else `forever`.
+pub proof fn day_is_current(dates: Dates, node: NodeIndex) {
+  require dates.is_valid()
+  decreases depth(dates.graph, node)
+  claim dates.graph.day(node) == unreached or is_current(dates.graph.day(node), dates.today())
+
+  prove is_ranked_at(dates.graph, node) and not is_stranded(dates.graph, node)
+
+  if dates.graph.keeper(node) != no_link {
+    prove is_respected(dates.graph, dates.graph.keeper(node))
+    day_is_current(dates, parent(dates.graph, node))
+  }
+}
+
 // While days rise
 
 // Whether a link is respected, or will be looked at before `spread` is done with its offer.

@@ -146,6 +146,13 @@ pub spec fn Slots.has_removed(self, before: Slots<T>, index: Index<T>) -> Bool {
     and @extent() == before.extent()
 }
 
+// Whether the only change is that some slots have been emptied.
+pub spec fn Slots.has_only_lost(self, before: Slots<T>) -> Bool {
+  @extent() == before.extent() and every index: Index<T> {
+    @generation(index) == before.generation(index) + Int(before.has(index) and not @has(index))
+  }
+}
+
 // Whether one slot has moved on to its next generation, and no other has.
 pub spec fn Slots.steps_on(self, before: Slots<T>, index: Index<T>) -> Bool {
   every other: Index<T> {

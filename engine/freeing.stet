@@ -1,0 +1,192 @@
+// Advances the calendar, and removes what has come due.
+//
+// No date has to be worked out again. The whole chain of a node that stays lasts at least as long
+// as the node does, so none of it is removed here.
+part of dates
+
+// A node that has been freed, and the last day on which it was kept.
+pub data Expired { handle: Handle<Node>, last_day: DatedDay }
+
+// Moves on to a day, and frees the nodes whose last day was before it. Returns them, earliest
+// first.
+pub fn Dates.advance(edit self, to: DatedDay) -> List<Expired> {
+  proved require @is_valid() and to >= @today()
+  claim never panics
+  claim terminates
+  claim @is_valid() and @today() == to
+  claim @graph.has_only_lost_nodes(old @graph) and @graph.has_only_lost_links(old @graph)
+  claim every node: NodeIndex {
+    @graph.has_node(node) == ((old @graph).has_node(node) and (old self).kept_through(node) >= to)
+  }
+
+  claim every link: LinkIndex {
+    @graph.has_link(link)
+      == (still_joins(old @graph, @graph, link) and (old @graph).expiry(link) >= to)
+  }
+
+  claim @graph.nodes.count() == (old @graph.nodes).count() - result.size
+  claim every each in result { (old self).is_record_of(each) and each.last_day < to }
+  claim every node: NodeIndex {
+    if (old @graph).has_node(node) and not @graph.has_node(node) {
+      any each in result { each.handle.index == node }
+    }
+  }
+
+  claim every j in 0..result.size {
+    every i in 0..j {
+      result[i].handle.index != result[j].handle.index and result[i].last_day <= result[j].last_day
+    }
+  }
+
+  left = @today()
+  @remove_lapsed_links(to)
+  due = @nodes_due.advance(to)
+  prove every item in due {
+    (old @graph).has_node(NodeIndex(item))
+      and (old self).kept_through(NodeIndex(item)) == (old @nodes_due).due(item)
+  }
+
+  expired = @remove_nodes(due, left)
+  prove every node: NodeIndex {
+    @graph.has_node(node) == ((old @graph).has_node(node) and (old self).kept_through(node) >= to)
+  }
+
+  proof chains_stay_whole(old self, @graph, to)
+  expired
+}
+
+fn Dates.remove_lapsed_links(edit self, to: DatedDay) {
+  proved require are_filed(@graph, @links_due) and to >= @links_due.today
+  claim never panics
+  claim terminates
+  claim are_filed(@graph, @links_due) and @links_due.today == to
+  claim @graph.has_nodes_of(old @graph) and @graph.has_only_lost_links(old @graph)
+  claim every link: LinkIndex {
+    @graph.has_link(link) == ((old @graph).has_link(link) and (old @graph).expiry(link) >= to)
+  }
+
+  lapsed = @links_due.advance(to)
+  for at, item in lapsed {
+    invariant @graph.has_nodes_of(old @graph) and @graph.has_only_lost_links(old @graph)
+    invariant every i, each in lapsed { @graph.has_link(LinkIndex(each)) == (i >= at) }
+    invariant every link: LinkIndex {
+      if (old @graph).expiry(link) >= to { @graph.has_link(link) }
+    }
+
+    @graph.remove_link(LinkIndex(item))
+  }
+}
+
+// `left` is the day that the calendar has just left.
+fn Dates.remove_nodes(edit self, due: [u32], left: DatedDay) -> List<Expired> {
+  proved require are_filed(@graph, @links_due) and due.all_distinct(item => item)
+  proved require every item in due {
+    @graph.has_node(NodeIndex(item)) and @graph.day(NodeIndex(item)) <= days.last_dated
+  }
+
+  claim never panics
+  claim terminates
+  claim result.size == due.size and @has_removed(old self, due, left, result)
+
+  var expired = List<Expired>()
+  expired.reserve(due.size)
+  for at, item in due {
+    invariant expired.size == at and @has_removed(old self, due, left, expired)
+
+    node = NodeIndex(item)
+    last_day = max(@graph.node(node).last_day, left)
+    expired.push(Expired { handle: @graph.nodes.handle(node), last_day })
+    @remove_node(node)
+  }
+
+  expired
+}
+
+// Removes a node, and the links at either end of which it stands.
+inline fn Dates.remove_node(edit self, node: NodeIndex) {
+  proved require @graph.has_node(node) and are_filed(@graph, @links_due)
+  claim never panics
+  claim terminates
+  claim are_filed(@graph, @links_due) and @links_due.today == old @links_due.today
+  claim @graph.nodes.has_removed(old @graph.nodes, node) and @graph.has_only_lost_nodes(old @graph)
+  claim @graph.has_only_lost_links(old @graph)
+  claim every link: LinkIndex {
+    @graph.has_link(link) == still_joins(old @graph, @graph, link)
+  }
+
+  loop {
+    invariant are_filed(@graph, @links_due) and @links_due.today == old @links_due.today
+    invariant @graph.has_nodes_of(old @graph) and @graph.has_only_lost_links(old @graph)
+    invariant every link: LinkIndex {
+      if (old @graph).has_link(link) and not @graph.has_link(link) {
+        (old @graph).source(link) == node or (old @graph).target(link) == node
+      }
+    }
+
+    decreases @graph.links.count()
+
+    outgoing = @graph.first_out(node)
+    link = if outgoing != no_link { outgoing } else { @graph.first_in(node) }
+    if link == no_link { break }
+    @discard_link(link)
+  }
+
+  @graph.remove_node(node)
+}
+
+// Whether a link of the old graph has both of its ends in the new one.
+pub spec fn still_joins(before: Graph, after: Graph, link: LinkIndex) -> Bool {
+  before.has_link(link)
+    and after.has_node(before.source(link))
+    and after.has_node(before.target(link))
+}
+
+pub spec fn Dates.is_record_of(self, expired: Expired) -> Bool {
+  @graph.nodes.finds(expired.handle) and expired.last_day == @kept_through(expired.handle.index)
+}
+
+// Whether just the first of the due nodes are gone, with their links, and `expired` records those.
+spec fn Dates.has_removed(self, before: Dates, due: [u32], left: Day, expired: [Expired]) -> Bool {
+  expired.size <= due.size
+    and are_filed(@graph, @links_due)
+    and @links_due.today == before.links_due.today
+    and @graph.has_only_lost_nodes(before.graph)
+    and @graph.has_only_lost_links(before.graph)
+    and @graph.nodes.count() == before.graph.nodes.count() - expired.size
+    and (every link: LinkIndex {
+      @graph.has_link(link) == still_joins(before.graph, @graph, link)
+    })
+    and (every i, item in due { @graph.has_node(NodeIndex(item)) == (i >= expired.size) })
+    and (every node: NodeIndex {
+      if before.graph.has_node(node) { @graph.has_node(node) or due.has(u32(node)) }
+    })
+    and every i, each in expired {
+      each.handle.index == NodeIndex(due[i])
+        and before.graph.nodes.finds(each.handle)
+        and each.last_day == max(before.graph.day(each.handle.index), left)
+    }
+}
+
+proof fn chains_stay_whole(before: Dates, after: Graph, to: Day) {
+  require before.is_valid()
+  require after.has_only_lost_nodes(before.graph), after.has_only_lost_links(before.graph)
+  require every node: NodeIndex {
+    after.has_node(node) == (before.graph.has_node(node) and before.kept_through(node) >= to)
+  }
+
+  require every link: LinkIndex {
+    after.has_link(link)
+      == (still_joins(before.graph, after, link) and before.graph.expiry(link) >= to)
+  }
+
+  claim is_ranked(after) and every node: NodeIndex { not is_stranded(after, node) }
+
+  prove every node: NodeIndex { is_ranked_at(after, node) and not is_stranded(after, node) } by {
+    prove is_ranked_at(before.graph, node) and not is_stranded(before.graph, node)
+    if after.has_node(node) and before.graph.keeper(node) != no_link {
+      prove before.graph.expiry(before.graph.keeper(node)) >= before.today()
+      prove after.has_node(parent(before.graph, node))
+      prove after.has_link(before.graph.keeper(node))
+    }
+  }
+}
