@@ -3,8 +3,10 @@
 
 pub module
 
+part rules
+
 import time { Date }
-import ./engine/dates { Dates }
+import ./engine/dates { Dates, Expired }
 import ./engine/days { Day }
 import ./engine/graph { LinkIndex, NodeIndex }
 import ./engine/slots
@@ -53,24 +55,51 @@ pub type Collector<T: Owned> {
   // The number of objects that haven't been freed.
   pub readonly size: Size = 0,
 }
+  claim @dates.is_valid()
+  claim @values.size == @dates.graph.nodes.extent() and @size == @dates.graph.nodes.count()
+  claim every at, value in @values { (value is not none) == @dates.graph.has_node(NodeIndex(at)) }
+  claim every pub method except [get] { @remembers_ids_of(old self) }
 
 // The collector never reads a clock, so its caller says what day it is.
 pub fn Collector.new(today: Date) -> Collector<T> {
+  claim never panics
+  claim terminates
+  claim result.today() == today and result.size == 0
+  claim every id: ObjectId { not result.has(id) }
+  claim every id: LinkId { result.get_link(id) is none }
+
   Collector { dates: Dates.new(days.from_date(today)) }
 }
 
-pub fn Collector.today(self) -> Date { @dates.today().date() }
+pub fn Collector.today(self) -> Date {
+  claim never panics
+  claim terminates
+
+  @dates.today().date()
+}
 
 // Adds an object. Until a chain reaches it, its last day is today.
 pub fn Collector.add(edit self, take value: T) -> ObjectId fails Refusal {
+  claim never panics
+  claim terminates
+  claim if (old self).has_room_for_object() { succeeds } else { fails :full }
   claim if fails { identical(self, old self) }
+  claim if succeeds {
+    @has_added(old self, result, value) and not @is_open_case(result)
+  }
 
   @object_id(@add_node(value))
 }
 
 // Adds an object that's an open case.
 pub fn Collector.add_case(edit self, take value: T) -> ObjectId fails Refusal {
+  claim never panics except [dates.shifted]
+  claim terminates
+  claim if (old self).has_room_for_object() { succeeds } else { fails :full }
   claim if fails { identical(self, old self) }
+  claim if succeeds {
+    @has_added(old self, result, value) and @is_open_case(result)
+  }
 
   node = @add_node(value)
   @dates.open_case(node)
@@ -80,8 +109,11 @@ pub fn Collector.add_case(edit self, take value: T) -> ObjectId fails Refusal {
 // Makes an object an open case, if it isn't one. It's then kept indefinitely, and chains start at
 // it.
 pub fn Collector.open_case(edit self, id: ObjectId) fails Refusal {
-  claim fails == not (old self).has(id)
+  claim never panics except [dates.shifted]
+  claim terminates
+  claim if (old self).has(id) { succeeds and @is_open_case(id) } else { fails :no_such_object }
   claim if fails { identical(self, old self) }
+  claim @has_objects_of(old self) and @has_links_of(old self) and @has_other_cases_of(old self, id)
 
   @dates.open_case(@node(id))
 }
@@ -89,8 +121,11 @@ pub fn Collector.open_case(edit self, id: ObjectId) fails Refusal {
 // Closes a case, if it's open. It's then an ordinary object, which is kept only if a chain from
 // another case reaches it.
 pub fn Collector.close_case(edit self, id: ObjectId) fails Refusal {
-  claim fails == not (old self).has(id)
+  claim never panics except [dates.shifted]
+  claim terminates
+  claim if (old self).has(id) { succeeds and not @is_open_case(id) } else { fails :no_such_object }
   claim if fails { identical(self, old self) }
+  claim @has_objects_of(old self) and @has_links_of(old self) and @has_other_cases_of(old self, id)
 
   @dates.close_case(@node(id))
 }
@@ -102,9 +137,24 @@ pub fn Collector.link(
   target: ObjectId,
   expiry: Expiry,
 ) -> ignorable LinkId fails Refusal {
-  claim if not ((old self).has(source) and (old self).has(target)) { fails }
-  claim if expiry is :through(date) and date < (old self).today() { fails }
+  claim never panics except [dates.shifted]
+  claim terminates
+  claim if not ((old self).has(source) and (old self).has(target)) {
+    fails :no_such_object
+  } else if not expiry.lasts(:through((old self).today())) {
+    fails :in_the_past
+  } else if not (old self).has_room_for_link() {
+    fails :full
+  } else {
+    succeeds and @get_link(result) == Link { id: result, source, target, expiry }
+  }
+
   claim if fails { identical(self, old self) }
+  claim if succeeds {
+    not (old self).has_issued_link(result) and @has_other_links_of(old self, result)
+  }
+
+  claim @has_objects_of(old self) and @has_cases_of(old self)
 
   link = @dates.add_link(@node(source), @node(target), @day_to_come(expiry)) else fail :full
   @link_id(link)
@@ -113,7 +163,22 @@ pub fn Collector.link(
 // Makes a link last longer. An earlier expiry is refused, so that a mistaken date can't lose an
 // object. To shorten a link, add a new one and remove the old.
 pub fn Collector.extend(edit self, id: LinkId, expiry: Expiry) fails Refusal {
+  claim never panics except [dates.shifted]
+  claim terminates
+  claim if (old self).get_link(id) is some(was) {
+    if not expiry.lasts(:through((old self).today())) {
+      fails :in_the_past
+    } else if not expiry.lasts(was.expiry) {
+      fails :would_shorten
+    } else {
+      succeeds and @get_link(id) == Link { ..was, expiry }
+    }
+  } else {
+    fails :no_such_link
+  }
+
   claim if fails { identical(self, old self) }
+  claim @has_objects_of(old self) and @has_cases_of(old self) and @has_other_links_of(old self, id)
 
   link = @live_link(id)
   day = @day_to_come(expiry)
@@ -123,7 +188,12 @@ pub fn Collector.extend(edit self, id: LinkId, expiry: Expiry) fails Refusal {
 
 // Removes a link. An object that's left with no chain is still kept through today.
 pub fn Collector.unlink(edit self, id: LinkId) fails Refusal {
+  claim never panics except [dates.shifted]
+  claim terminates
+  claim if (old self).get_link(id) is none { fails :no_such_link } else { succeeds }
   claim if fails { identical(self, old self) }
+  claim @get_link(id) is none
+  claim @has_objects_of(old self) and @has_cases_of(old self) and @has_other_links_of(old self, id)
 
   @dates.remove_link(@live_link(id))
 }
@@ -131,50 +201,88 @@ pub fn Collector.unlink(edit self, id: LinkId) fails Refusal {
 // Moves the calendar to a date. It frees every object whose last day was before that date, and
 // returns them, earliest first. Links that have lapsed go too, as do the freed objects' links.
 pub fn Collector.advance(edit self, to: Date) -> List<Freed<T>> fails Refusal {
-  claim fails == (to < (old self).today())
-  claim if succeeds { @today() == to }
+  claim never panics
+  claim terminates
+  claim if to < (old self).today() { fails :in_the_past } else { succeeds and @today() == to }
   claim if fails { identical(self, old self) }
+  claim if succeeds {
+    @has_kept_through(old self, to) and @reports_losses(old self, result)
+  }
 
   day = days.from_date(to)
   if day < @dates.today() { fail :in_the_past }
 
-  var freed = List<Freed<T>>()
-  for each in @dates.advance(day) {
-    value = @values[Int(each.handle.index)].take() else panic("every node has a value")
-    freed.push(Freed {
-      id: ObjectId { handle: each.handle },
-      value,
-      last_day: each.last_day.date(),
-    })
+  expired = @dates.advance(day)
+  freed = take_values(edit @values, expired)
+  @size -= freed.size
+  prove every at, value in @values { (value is not none) == @dates.graph.has_node(NodeIndex(at)) }
+  prove every id: ObjectId {
+    (old self).is_due_before(id, to) == ((old self).has(id) and not @has(id))
   }
 
-  @size -= freed.size
+  prove every id: ObjectId {
+    if @has(id) { @has_same_object(old self, id) }
+  }
+
+  prove every id: ObjectId {
+    if @has(id) { @last_day(id) == (old self).last_day(id) }
+  }
+
+  prove @has_cases_of(old self)
+  prove @has_kept_through(old self, to)
+  prove @reports_losses(old self, freed)
   freed
 }
 
 // Lists the objects that advancing to a date would free if nothing changed, earliest first.
 pub fn Collector.due_before(self, date: Date) -> List<ObjectId> {
+  claim never panics
+  claim terminates
+  claim every id in result { @is_due_before(id, date) }
+  claim every id: ObjectId {
+    if @is_due_before(id, date) { result.has(id) }
+  }
+
   @dates.nodes_due.due_before(days.from_date(date)).map(item => @object_id(NodeIndex(item)))
 }
 
-pub fn Collector.has(self, id: ObjectId) -> Bool { @find(id) is not none }
+pub fn Collector.has(self, id: ObjectId) -> Bool {
+  claim never panics
+  claim terminates
+
+  @find(id) is not none
+}
 
 // Returns the value itself and not a copy, so it can be changed in place.
 pub fn Collector.get(self, id: ObjectId) -> edit T? { try @values[Int(try @find(id))] }
 
 pub fn Collector.is_open_case(self, id: ObjectId) -> Bool {
+  claim never panics
+  claim terminates
+
   @find(id) is some(node) and @dates.is_open_case(node)
 }
 
 // Returns how long an object will be kept if nothing changes, or none if it has been freed.
 pub fn Collector.last_day(self, id: ObjectId) -> Expiry? {
+  claim never panics
+  claim terminates
+  claim (result is not none) == @has(id)
+
   node = try @find(id)
+  proof dates.day_is_current(@dates, node)
   max(@dates.graph.node(node).last_day, @dates.today()).expiry()
 }
 
 // Returns the chain that keeps an object longest, or one of them if there's a tie. Returns none if
 // the object has been freed, or has no chain and so will be freed when the calendar next moves.
 pub fn Collector.chain(self, id: ObjectId) -> Chain? {
+  claim never panics
+  claim terminates
+  claim if result is some(chain) {
+    @is_chain(chain, id) and @last_day(id) is some(last) and chain.lasts(last)
+  }
+
   node = try @find(id)
   if @dates.graph.node(node).last_day == days.unreached { return none }
   links = @dates.chain(node).map(link => @describe(link))
@@ -183,17 +291,34 @@ pub fn Collector.chain(self, id: ObjectId) -> Chain? {
 
 // Returns none if the link has lapsed or been removed, or one of its ends has been freed.
 pub fn Collector.get_link(self, id: LinkId) -> Link? {
+  claim never panics
+  claim terminates
+
   @describe(try @dates.graph.links.find(id.handle))
 }
 
 // Lists the links that leave an object, newest first. A freed object has none.
 pub fn Collector.links_from(self, id: ObjectId) -> List<Link> {
+  claim never panics
+  claim terminates
+  claim every link in result { @get_link(link.id) == link and link.source == id }
+  claim every other: LinkId {
+    if @get_link(other) is some(link) and link.source == id { result.has(link) }
+  }
+
   node = @find(id) else return []
   @dates.graph.outgoing(node).map(link => @describe(link))
 }
 
 // Lists the links that lead to an object, newest first. A freed object has none.
 pub fn Collector.links_to(self, id: ObjectId) -> List<Link> {
+  claim never panics
+  claim terminates
+  claim every link in result { @get_link(link.id) == link and link.target == id }
+  claim every other: LinkId {
+    if @get_link(other) is some(link) and link.target == id { result.has(link) }
+  }
+
   node = @find(id) else return []
   @dates.graph.incoming(node).map(link => @describe(link))
 }
@@ -205,7 +330,34 @@ fn Collector.add_node(edit self, take value: T) -> NodeIndex fails Refusal {
   node
 }
 
+fn take_values<T: Owned>(edit values: List<T?>, expired: [Expired]) -> List<Freed<T>> {
+  proved require every each in expired { values.get(Int(each.handle.index)) is some(some(_)) }
+  proved require expired.all_distinct(each => each.handle.index)
+  claim never panics
+  claim terminates
+  claim result.size == expired.size and has_moved(old values, values, expired, result)
+
+  var freed = List<Freed<T>>()
+  for at, each in expired {
+    invariant freed.size == at and has_moved(old values, values, expired, freed)
+
+    value = values[Int(each.handle.index)].take() else panic("every node has a value")
+    freed.push(Freed {
+      id: ObjectId { handle: each.handle },
+      value,
+      last_day: each.last_day.date(),
+    })
+  }
+
+  freed
+}
+
 fn Collector.describe(self, index: LinkIndex) -> Link {
+  proved require @dates.graph.has_link(index)
+  claim never panics
+  claim terminates
+  claim @describes(result, index)
+
   link = @dates.graph.link(index)
   Link {
     id: @link_id(index),
@@ -216,10 +368,14 @@ fn Collector.describe(self, index: LinkIndex) -> Link {
 }
 
 fn Collector.object_id(self, node: NodeIndex) -> ObjectId {
+  proved require @dates.graph.has_node(node)
+
   ObjectId { handle: @dates.graph.nodes.handle(node) }
 }
 
 fn Collector.link_id(self, link: LinkIndex) -> LinkId {
+  proved require @dates.graph.has_link(link)
+
   LinkId { handle: @dates.graph.links.handle(link) }
 }
 

@@ -363,7 +363,7 @@ inline fn Dates.make_offer(edit self, index: LinkIndex, day: Day) {
 
 // A rank moves by a few at a time, so it would take centuries of changes for one to overflow. This
 // is the one panic that the proofs allow.
-inline fn shifted(rank: Int, change: Int) -> Int {
+pub inline fn shifted(rank: Int, change: Int) -> Int {
   claim result == rank + change
 
   rank + change

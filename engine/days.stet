@@ -39,10 +39,28 @@ pub fn from_expiry(expiry: Expiry) -> Day {
   }
 }
 
-pub fn Day.date(self) -> Date { Date.from_day_number(Int(self) - offset) }
+pub fn Day.date(self) -> Date {
+  proved require 1 <= self <= last_dated
+  claim never panics
+  claim from_date(result) == self
+
+  Date.from_day_number(Int(self) - offset)
+}
 
 pub fn Day.expiry(self) -> Expiry {
+  proved require is_expiry(self)
+  claim never panics
+  claim from_expiry(result) == self
+
   if self == forever { :indefinite } else { :through(@date()) }
+}
+
+// Whether this expiry is the same as another, or later.
+pub spec fn Expiry.lasts(self, until: Expiry) -> Bool {
+  match self {
+    :indefinite => true
+    :through(date) => until is :through(other) and date >= other
+  }
 }
 
 // Whether a day stands for a date or for "indefinitely".
@@ -54,4 +72,9 @@ pub proof fn expiry_is_stored_exactly(expiry: Expiry) {
 
 pub proof fn days_are_in_calendar_order(a: Date, b: Date) {
   claim (from_date(a) < from_date(b)) == ((a.year, a.month, a.day) < (b.year, b.month, b.day))
+}
+
+pub proof fn expiries_are_in_order(a: Expiry, b: Expiry) {
+  about a.lasts(b)
+  claim a.lasts(b) == (from_expiry(a) >= from_expiry(b))
 }

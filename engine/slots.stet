@@ -32,6 +32,7 @@ pub type Slots<T: Plain> {
       and @slots[index].generation < last_generation
   }
   claim @vacant.all_distinct(index => index)
+  claim every index, slot in @slots { slot.is_taken() or @vacant.has(u32(index)) }
 
 pub fn Slots.new() -> Slots<T> {
   claim result.extent() == 0 and result.count() == 0
@@ -106,7 +107,14 @@ pub spec fn Slots.extent(self) -> Int { @slots.size }
 // The number of slots in use.
 pub spec fn Slots.count(self) -> Int { @slots.count(slot => slot.generation % 2 == 1) }
 
-pub spec fn Slots.is_full(self) -> Bool { @vacant.is_empty() and @slots.size == capacity }
+pub spec fn Slots.is_full(self) -> Bool {
+  opaque
+
+  @slots.size == capacity and every slot in @slots { slot.is_taken() }
+}
+
+// Whether a slot is in use, or has been used too often to be used again.
+spec fn Slot.is_taken(self) -> Bool { @generation % 2 == 1 or @generation == last_generation }
 
 pub spec fn Slots.generation(self, index: Index<T>) -> Int {
   if u32(index) < @slots.size { @slots[u32(index)].generation } else { 0 }
@@ -123,6 +131,11 @@ pub spec fn Slots.finds(self, handle: Handle<T>) -> Bool {
 }
 
 pub spec fn Slots.sum(self, amount: fn(T) -> Int) -> Int { @slots.sum(slot => amount(slot.value)) }
+
+// Whether a handle's slot has been emptied since the handle was given out.
+pub spec fn Slots.has_spent(self, handle: Handle<T>) -> Bool {
+  @generation(handle.index) > handle.generation
+}
 
 // Whether the same slots are in use as before, under the same handles.
 pub spec fn Slots.has_handles_of(self, before: Slots<T>) -> Bool {
@@ -162,4 +175,8 @@ pub spec fn Slots.steps_on(self, before: Slots<T>, index: Index<T>) -> Bool {
 
 pub spec fn Slots.has_other_values_of(self, before: Slots<T>, index: Index<T>) -> Bool {
   every other: Index<T> { other == index or identical(@get(other), before.get(other)) }
+}
+
+pub spec fn Slots.is_no_younger_than(self, before: Slots<T>) -> Bool {
+  every index: Index<T> { @generation(index) >= before.generation(index) }
 }

@@ -1,0 +1,183 @@
+// The words that the collector's claims use. None of this is compiled.
+part of lapse
+
+// Chains
+
+// Whether this chain starts at an open case, is made of links that exist and join up, and ends at
+// this object.
+pub spec fn Collector.is_chain(self, chain: Chain, id: ObjectId) -> Bool {
+  @is_open_case(chain.open_case)
+    and (every i, link in chain.links {
+      @get_link(link.id) == link and link.source == chain.stop(i)
+    })
+    and id == chain.stop(chain.links.size)
+}
+
+// The object that a chain has got to after some of its links.
+spec fn Chain.stop(self, count: Int) -> ObjectId {
+  if 0 < count <= @links.size { @links[count - 1].target } else { @open_case }
+}
+
+// Whether a chain is complete until then.
+pub spec fn Chain.lasts(self, until: Expiry) -> Bool {
+  every link in @links { link.expiry.lasts(until) }
+}
+
+// What a call leaves alone
+
+// Whether it's the same day, and the same objects hold the same values.
+pub spec fn Collector.has_objects_of(self, before: Collector<T>) -> Bool {
+  @today() == before.today()
+    and @size == before.size
+    and every id: ObjectId { @has_same_object(before, id) }
+}
+
+pub spec fn Collector.has_same_object(self, before: Collector<T>, id: ObjectId) -> Bool {
+  @has(id) == before.has(id) and identical(@get(id), before.get(id))
+}
+
+pub spec fn Collector.has_cases_of(self, before: Collector<T>) -> Bool {
+  every id: ObjectId { @is_open_case(id) == before.is_open_case(id) }
+}
+
+pub spec fn Collector.has_other_cases_of(self, before: Collector<T>, changed: ObjectId) -> Bool {
+  every id: ObjectId {
+    id == changed or @is_open_case(id) == before.is_open_case(id)
+  }
+}
+
+pub spec fn Collector.has_links_of(self, before: Collector<T>) -> Bool {
+  every id: LinkId { @get_link(id) == before.get_link(id) }
+}
+
+pub spec fn Collector.has_other_links_of(self, before: Collector<T>, changed: LinkId) -> Bool {
+  every id: LinkId { id == changed or @get_link(id) == before.get_link(id) }
+}
+
+// Adding
+
+// There's room until every one of the four billion slots is in use, or has been used two billion
+// times.
+pub spec fn Collector.has_room_for_object(self) -> Bool { not @dates.graph.nodes.is_full() }
+
+pub spec fn Collector.has_room_for_link(self) -> Bool { not @dates.graph.links.is_full() }
+
+// Whether the only change is an object with this value, under an id that's new.
+pub spec fn Collector.has_added(self, before: Collector<T>, id: ObjectId, value: T) -> Bool {
+  not before.has_issued(id)
+    and @has(id)
+    and identical(@get(id), some(value))
+    and @size == before.size + 1
+    and @today() == before.today()
+    and (every other: ObjectId { other == id or @has_same_object(before, other) })
+    and @has_other_cases_of(before, id)
+    and @has_links_of(before)
+}
+
+// Advancing
+
+pub spec fn Collector.is_due_before(self, id: ObjectId, date: Date) -> Bool {
+  @last_day(id) is some(last) and not last.lasts(:through(date))
+}
+
+// Whether just the objects that were due before a date have gone, and just the links that lapsed
+// before it or lost an end.
+pub spec fn Collector.has_kept_through(self, before: Collector<T>, date: Date) -> Bool {
+  (every id: ObjectId {
+    if before.is_due_before(id, date) {
+      not @has(id)
+    } else {
+      @has_same_object(before, id) and @last_day(id) == before.last_day(id)
+    }
+  })
+    and @has_cases_of(before)
+    and every id: LinkId {
+      @get_link(id)
+        == if before.get_link(id) is some(link)
+            and link.expiry.lasts(:through(date))
+            and @has(link.source)
+            and @has(link.target) {
+              some(link)
+            } else {
+              none
+            }
+    }
+}
+
+// Whether each object that has gone is listed once, with its value and last day, earliest first.
+pub spec fn Collector.reports_losses(self, before: Collector<T>, freed: [Freed<T>]) -> Bool {
+  @size == before.size - freed.size
+    and (every each in freed {
+      not @has(each.id)
+        and identical(before.get(each.id), some(each.value))
+        and before.last_day(each.id) == :through(each.last_day)
+    })
+    and (every id: ObjectId {
+      if before.has(id) and not @has(id) {
+        any each in freed { each.id == id }
+      }
+    })
+    and every j in 0..freed.size {
+      every i in 0..j {
+        freed[i].id != freed[j].id and freed[i].last_day <= freed[j].last_day
+      }
+    }
+}
+
+// Ids
+
+// Whether an id is one that the collector has given out, and so will never give out again.
+pub spec fn Collector.has_issued(self, id: ObjectId) -> Bool { @has(id) or @has_freed(id) }
+
+pub spec fn Collector.has_freed(self, id: ObjectId) -> Bool {
+  @dates.graph.nodes.has_spent(id.handle)
+}
+
+pub spec fn Collector.has_issued_link(self, id: LinkId) -> Bool {
+  @dates.graph.links.finds(id.handle) or @has_dropped(id)
+}
+
+pub spec fn Collector.has_dropped(self, id: LinkId) -> Bool {
+  @dates.graph.links.has_spent(id.handle)
+}
+
+// Whether each slot is at least as far on as it was, so that no old id can come back into use.
+pub spec fn Collector.remembers_ids_of(self, before: Collector<T>) -> Bool {
+  @dates.graph.nodes.is_no_younger_than(before.dates.graph.nodes)
+    and @dates.graph.links.is_no_younger_than(before.dates.graph.links)
+}
+
+// Whether this is how callers see one of the engine's links.
+spec fn Collector.describes(self, link: Link, index: LinkIndex) -> Bool {
+  graph = @dates.graph
+  link.id.handle.index == index
+    and graph.links.finds(link.id.handle)
+    and link.source.handle.index == graph.source(index)
+    and graph.nodes.finds(link.source.handle)
+    and link.target.handle.index == graph.target(index)
+    and graph.nodes.finds(link.target.handle)
+    and days.from_expiry(link.expiry) == graph.expiry(index)
+}
+
+// Whether the values of the first of the expired nodes have moved to `freed`, and no others have.
+spec fn has_moved<T: Owned>(
+  before: [T?],
+  after: [T?],
+  expired: [Expired],
+  freed: [Freed<T>],
+) -> Bool {
+  after.size == before.size
+    and freed.size <= expired.size
+    and (every i, each in freed {
+      index = Int(expired[i].handle.index)
+      each.id.handle == expired[i].handle
+        and days.from_date(each.last_day) == expired[i].last_day
+        and index < before.size
+        and identical(before[index], some(each.value))
+        and after[index] is none
+    })
+    and every index in 0..after.size {
+      identical(after[index], before[index])
+        or any i in 0..freed.size { Int(expired[i].handle.index) == index }
+    }
+}
