@@ -3,7 +3,7 @@
 
 pub module
 
-part rules
+part laws, rules
 
 import time { Date }
 import ./engine/dates { Dates, Expired }
@@ -209,6 +209,20 @@ pub fn Collector.advance(edit self, to: Date) -> List<Freed<T>> fails Refusal {
     @has_kept_through(old self, to) and @reports_losses(old self, result)
   }
 
+  // Nothing is freed while a complete chain reaches it.
+  claim every chain: Chain {
+    every id: ObjectId {
+      if (old self).is_chain(chain, id) and chain.lasts(:through(to)) { @has(id) }
+    }
+  } by {
+    no_chain_outlasts_the_last_day(old self, chain, id, :through(to))
+  }
+
+  // Once the calendar has moved, whatever is left has a chain to show.
+  claim every id: ObjectId {
+    if to > (old self).today() and @has(id) { @is_reached(id) }
+  }
+
   day = days.from_date(to)
   if day < @dates.today() { fail :in_the_past }
 
@@ -268,6 +282,7 @@ pub fn Collector.last_day(self, id: ObjectId) -> Expiry? {
   claim never panics
   claim terminates
   claim (result is not none) == @has(id)
+  claim if result is some(last) { last.lasts(:through(@today())) }
 
   node = try @find(id)
   proof dates.day_is_current(@dates, node)
@@ -279,8 +294,16 @@ pub fn Collector.last_day(self, id: ObjectId) -> Expiry? {
 pub fn Collector.chain(self, id: ObjectId) -> Chain? {
   claim never panics
   claim terminates
+  claim (result is not none) == @is_reached(id)
   claim if result is some(chain) {
     @is_chain(chain, id) and @last_day(id) is some(last) and chain.lasts(last)
+  }
+
+  claim if result is none and @has(id) { @last_day(id) == :through(@today()) }
+  claim every chain: Chain {
+    if @is_chain(chain, id) { result is not none }
+  } by {
+    chain_gives_its_day(self, chain, id, :through(@today()))
   }
 
   node = try @find(id)
@@ -293,8 +316,16 @@ pub fn Collector.chain(self, id: ObjectId) -> Chain? {
 pub fn Collector.get_link(self, id: LinkId) -> Link? {
   claim never panics
   claim terminates
+  claim (result is not none) == @dates.graph.links.finds(id.handle)
+  claim if result is some(link) { link.id == id and @describes(link, id.handle.index) }
 
-  @describe(try @dates.graph.links.find(id.handle))
+  link = @dates.graph.link(try @dates.graph.links.find(id.handle))
+  Link {
+    id,
+    source: @object_id(link.source),
+    target: @object_id(link.target),
+    expiry: link.expiry.expiry(),
+  }
 }
 
 // Lists the links that leave an object, newest first. A freed object has none.
@@ -358,13 +389,7 @@ fn Collector.describe(self, index: LinkIndex) -> Link {
   claim terminates
   claim @describes(result, index)
 
-  link = @dates.graph.link(index)
-  Link {
-    id: @link_id(index),
-    source: @object_id(link.source),
-    target: @object_id(link.target),
-    expiry: link.expiry.expiry(),
-  }
+  @get_link(@link_id(index)) else never
 }
 
 fn Collector.object_id(self, node: NodeIndex) -> ObjectId {

@@ -23,6 +23,20 @@ pub spec fn Chain.lasts(self, until: Expiry) -> Bool {
   every link in @links { link.expiry.lasts(until) }
 }
 
+// Whether some chain reaches an object. The claims on `chain` show that this is what it means.
+pub spec fn Collector.is_reached(self, id: ObjectId) -> Bool {
+  @has(id) and @dates.graph.day(id.handle.index) != days.unreached
+}
+
+// Whether a group of objects has no open case, and no link from outside it that lasts until a date.
+pub spec fn Collector.is_cut_off(self, group: [ObjectId], date: Date) -> Bool {
+  (every id in group { not @is_open_case(id) }) and every id: LinkId {
+    if @get_link(id) is some(link) and group.has(link.target) and not group.has(link.source) {
+      not link.expiry.lasts(:through(date))
+    }
+  }
+}
+
 // What a call leaves alone
 
 // Whether it's the same day, and the same objects hold the same values.

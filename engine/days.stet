@@ -48,8 +48,7 @@ pub fn Day.date(self) -> Date {
 }
 
 pub fn Day.expiry(self) -> Expiry {
-  proved require is_expiry(self)
-  claim never panics
+  require 1 <= self <= last_dated or self == forever
   claim from_expiry(result) == self
 
   if self == forever { :indefinite } else { :through(@date()) }

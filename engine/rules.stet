@@ -83,7 +83,7 @@ spec fn Dates.is_idle(self) -> Bool {
 }
 
 // A number that falls from each node to its parent, so following keepers comes to an end.
-spec fn depth(graph: Graph, node: NodeIndex) -> Int {
+pub spec fn depth(graph: Graph, node: NodeIndex) -> Int {
   (Int(forever) - Int(graph.day(node))) * (1 << 64) + graph.rank(node) - Int.min_value()
 }
 

@@ -1,0 +1,65 @@
+// What the collector's last days mean. With the claims on `chain`, which shows a chain that lasts
+// until the last day, these say that each date is the one that would be calculated from scratch.
+part of lapse
+
+// No chain outlasts the last day of the object that it reaches.
+pub proof fn no_chain_outlasts_the_last_day<T: Owned>(
+  store: Collector<T>,
+  chain: Chain,
+  id: ObjectId,
+  until: Expiry,
+) {
+  require store.is_chain(chain, id), chain.lasts(until)
+  claim store.last_day(id) is some(last) and last.lasts(until)
+
+  chain_gives_its_day(store, chain, id, until)
+}
+
+// A loop never extends its own life. Take any group of objects without an open case. If no link
+// into it from outside lasts until some later day, then none of them does, whatever links they
+// have among themselves.
+pub proof fn a_loop_never_extends_its_own_life<T: Owned>(
+  store: Collector<T>,
+  group: [ObjectId],
+  date: Date,
+) {
+  require date > store.today(), store.is_cut_off(group, date)
+  claim every id in group { not store.has(id) or store.is_due_before(id, date) }
+
+  prove every id in group { not store.has(id) or store.is_due_before(id, date) } by {
+    if store.has(id) { cut_off_nodes_are_due(store, group, date, id) }
+  }
+}
+
+proof fn chain_gives_its_day<T: Owned>(
+  store: Collector<T>,
+  chain: Chain,
+  id: ObjectId,
+  until: Expiry,
+) {
+  require store.is_chain(chain, id), chain.lasts(until)
+  claim store.has(id) and store.dates.graph.day(id.handle.index) >= days.from_expiry(until)
+
+  prove every count in 0..=chain.links.size {
+    store.has(chain.stop(count))
+      and store.dates.graph.day(chain.stop(count).handle.index) >= days.from_expiry(until)
+  }
+}
+
+proof fn cut_off_nodes_are_due<T: Owned>(
+  store: Collector<T>,
+  group: [ObjectId],
+  date: Date,
+  id: ObjectId,
+) {
+  require store.is_cut_off(group, date), group.has(id), store.has(id)
+  decreases dates.depth(store.dates.graph, id.handle.index)
+  claim store.dates.graph.day(id.handle.index) < days.from_date(date)
+
+  keeper = store.dates.graph.keeper(id.handle.index)
+  if keeper != graph.no_link {
+    link = store.get_link(store.link_id(keeper)) else never
+    prove store.get_link(link.id) == link and link.target == id
+    if group.has(link.source) { cut_off_nodes_are_due(store, group, date, link.source) }
+  }
+}

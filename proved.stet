@@ -1,0 +1,70 @@
+// Laws about many calls in a row. This file is only here for its proofs, so users can't import it.
+import time { Date }
+import ./lapse { Collector, Expiry, LinkId, ObjectId, Refusal }
+
+pub type Call =
+  | add(Text)
+  | add_case(Text)
+  | open_case(ObjectId)
+  | close_case(ObjectId)
+  | link(ObjectId, ObjectId, Expiry)
+  | extend(LinkId, Expiry)
+  | unlink(LinkId)
+  | advance(Date)
+
+// Whatever follows, an object's id finds the value that it had, or else nothing. Once it finds
+// nothing it never finds anything again, so the object can't be freed twice.
+pub fn an_id_never_finds_another_object(edit store: Collector<Text>, id: ObjectId, calls: [Call]) {
+  proved require store.has_issued(id)
+  claim store.has_issued(id)
+  claim store.get(id) is none or store.get(id) == (old store).get(id)
+
+  for call in calls {
+    invariant store.has_issued(id)
+    invariant store.get(id) is none or store.get(id) == (old store).get(id)
+
+    make(edit store, call) catch _ {}
+  }
+}
+
+// The same of a link's id, and the two objects that it joins.
+pub fn an_id_never_finds_another_link(edit store: Collector<Text>, id: LinkId, calls: [Call]) {
+  proved require store.has_issued_link(id)
+  claim store.has_issued_link(id) and is_gone_or_same(old store, store, id)
+
+  for call in calls {
+    invariant store.has_issued_link(id) and is_gone_or_same(old store, store, id)
+
+    make(edit store, call) catch _ {}
+  }
+}
+
+spec fn is_gone_or_same(before: Collector<Text>, after: Collector<Text>, id: LinkId) -> Bool {
+  link = after.get_link(id) else return true
+  before.get_link(id) is some(was) and link.source == was.source and link.target == was.target
+}
+
+fn make(edit store: Collector<Text>, call: Call) fails Refusal {
+  claim every id: ObjectId {
+    if (old store).has_issued(id) {
+      store.has_issued(id) and (store.get(id) is none or store.get(id) == (old store).get(id))
+    }
+  }
+
+  claim every id: LinkId {
+    if (old store).has_issued_link(id) {
+      store.has_issued_link(id) and is_gone_or_same(old store, store, id)
+    }
+  }
+
+  match call {
+    :add(value) => _ = store.add(value)
+    :add_case(value) => _ = store.add_case(value)
+    :open_case(id) => store.open_case(id)
+    :close_case(id) => store.close_case(id)
+    :link(source, target, expiry) => _ = store.link(source, target, expiry)
+    :extend(id, expiry) => store.extend(id, expiry)
+    :unlink(id) => store.unlink(id)
+    :advance(date) => _ = store.advance(date)
+  }
+}
