@@ -39,6 +39,25 @@ pub fn an_id_never_finds_another_link(edit store: Collector<Text>, id: LinkId, c
   }
 }
 
+// `get` lends a place, so it can't have claims of its own. It finds what `has` does, and a change
+// that's made through it is to that one value.
+pub fn get_changes_only_its_value(
+  edit store: Collector<Text>,
+  id: ObjectId,
+  take text: Text,
+) -> Bool {
+  claim never panics
+  claim terminates
+  claim result == (old store).has(id) and store.get(id) == if result { some(text) } else { none }
+  claim every other: ObjectId { other == id or store.has_same_object(old store, other) }
+  claim store.has_links_of(old store) and store.has_cases_of(old store)
+  claim store.remembers_ids_of(old store)
+
+  edit value = store.get(id) else return false
+  value = text
+  true
+}
+
 spec fn is_gone_or_same(before: Collector<Text>, after: Collector<Text>, id: LinkId) -> Bool {
   link = after.get_link(id) else return true
   before.get_link(id) is some(was) and link.source == was.source and link.target == was.target

@@ -366,5 +366,5 @@ inline fn Dates.make_offer(edit self, index: LinkIndex, day: Day) {
 pub inline fn shifted(rank: Int, change: Int) -> Int {
   claim result == rank + change
 
-  rank + change
+  rank.checked_add(change) else panic("a rank stays within 64 bits")
 }

@@ -136,10 +136,37 @@ pub fn Graph.add_link(edit self, source: NodeIndex, target: NodeIndex, expiry: D
   next_out = @nodes.at(source).first_out
   next_in = @nodes.at(target).first_in
   index = try @links.insert(Link { source, target, expiry, next_out, next_in })
+  spec inserted = @links
+  prove link_in(inserted, index) == Link { source, target, expiry, next_out, next_in }
+  prove every link: LinkIndex {
+    link == index or link_in(inserted, link) == link_in(old @links, link)
+  }
+
+  prove next_out == node_in(old @nodes, source).first_out
+    and next_in == node_in(old @nodes, target).first_in
+  prove (next_out == no_link or (old @links).has(next_out))
+    and (next_in == no_link or (old @links).has(next_in))
+
   @nodes.at(source).first_out = index
   @nodes.at(target).first_in = index
+  prove @nodes.has_handles_of(old @nodes)
+  prove every node: NodeIndex {
+    was = node_in(old @nodes, node)
+    first_out = if node == source { index } else { was.first_out }
+    first_in = if node == target { index } else { was.first_in }
+    node_in(@nodes, node) == Node { ..was, first_out, first_in }
+  }
+
   if next_out != no_link { @links.at(next_out).previous_out = index }
   if next_in != no_link { @links.at(next_in).previous_in = index }
+  prove @links.has_handles_of(inserted)
+  prove every link: LinkIndex {
+    was = link_in(inserted, link)
+    previous_out = if link == next_out { index } else { was.previous_out }
+    previous_in = if link == next_in { index } else { was.previous_in }
+    link == no_link or link_in(@links, link) == Link { ..was, previous_out, previous_in }
+  }
+
   prove is_spliced_in(old self, @nodes, @links, index)
   proof splicing_in_keeps_lists(old self, @nodes, @links, index, :outgoing)
   proof splicing_in_keeps_lists(old self, @nodes, @links, index, :incoming)
