@@ -5,6 +5,7 @@
 // always ends at an open case, which is why a loop can't keep itself.
 part freeing, repair, rules, spares
 
+import cost
 import ./calendar { Calendar }
 import ./days { DatedDay, Day, forever, unreached }
 import ./graph { Graph, LinkIndex, Node, NodeIndex, no_link }
@@ -191,6 +192,7 @@ fn Dates.discard_link(edit self, link: LinkIndex) {
   proved require @graph.has_link(link) and are_filed(@graph, @links_due)
   claim never panics
   claim terminates
+  claim cost.steps() <= 10
   claim are_filed(@graph, @links_due) and @links_due.today == old @links_due.today
   claim @graph.has_nodes_of(old @graph) and @graph.links.has_removed(old @graph.links, link)
   claim every other: LinkIndex { other == link or @graph.has_same_link(old @graph, other) }
