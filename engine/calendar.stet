@@ -155,7 +155,7 @@ pub fn Calendar.advance(edit self, to: DatedDay) -> List<u32> {
 }
 
 // Makes an item the first of its day, and returns the one that was.
-fn Heads.put(edit self, day: Day, item: u32) -> ignorable u32 {
+inline fn Heads.put(edit self, day: Day, item: u32) -> ignorable u32 {
   claim never panics
   claim terminates
   claim if (old self).first(day) != no_item { cost.steps() <= 2 }
