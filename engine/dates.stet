@@ -4,6 +4,7 @@
 // day is its best offer, and the link that made it is its *keeper*. Following keepers backward
 // always ends at an open case, which is why a loop can't keep itself.
 part freeing, repair, rules, spares
+part proofs/advancing, proofs/falling, proofs/rising
 
 import cost
 import ./calendar { Calendar }

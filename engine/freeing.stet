@@ -159,49 +159,3 @@ pub spec fn still_joins(before: Graph, after: Graph, link: LinkIndex) -> Bool {
 pub spec fn Dates.is_record_of(self, expired: Expired) -> Bool {
   @graph.nodes.finds(expired.handle) and expired.last_day == @kept_through(expired.handle.index)
 }
-
-// Whether just the first of the due nodes are gone, with their links, and `expired` records those.
-spec fn Dates.has_removed(self, before: Dates, due: [u32], left: Day, expired: [Expired]) -> Bool {
-  expired.size <= due.size
-    and are_filed(@graph, @links_due)
-    and @links_due.today == before.links_due.today
-    and @graph.has_only_lost_nodes(before.graph)
-    and @graph.has_only_lost_links(before.graph)
-    and @graph.nodes.count() == before.graph.nodes.count() - expired.size
-    and (every link: LinkIndex {
-      @graph.has_link(link) == still_joins(before.graph, @graph, link)
-    })
-    and (every i, item in due { @graph.has_node(NodeIndex(item)) == (i >= expired.size) })
-    and (every node: NodeIndex {
-      if before.graph.has_node(node) { @graph.has_node(node) or due.has(u32(node)) }
-    })
-    and every i, each in expired {
-      each.handle.index == NodeIndex(due[i])
-        and before.graph.nodes.finds(each.handle)
-        and each.last_day == max(before.graph.day(each.handle.index), left)
-    }
-}
-
-proof fn chains_stay_whole(before: Dates, after: Graph, to: Day) {
-  require before.is_valid()
-  require after.has_only_lost_nodes(before.graph), after.has_only_lost_links(before.graph)
-  require every node: NodeIndex {
-    after.has_node(node) == (before.graph.has_node(node) and before.kept_through(node) >= to)
-  }
-
-  require every link: LinkIndex {
-    after.has_link(link)
-      == (still_joins(before.graph, after, link) and before.graph.expiry(link) >= to)
-  }
-
-  claim is_ranked(after) and every node: NodeIndex { not is_stranded(after, node) }
-
-  prove every node: NodeIndex { is_ranked_at(after, node) and not is_stranded(after, node) } by {
-    prove is_ranked_at(before.graph, node) and not is_stranded(before.graph, node)
-    if after.has_node(node) and before.graph.keeper(node) != no_link {
-      prove before.graph.expiry(before.graph.keeper(node)) >= before.today()
-      prove after.has_node(parent(before.graph, node))
-      prove after.has_link(before.graph.keeper(node))
-    }
-  }
-}
