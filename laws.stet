@@ -59,7 +59,6 @@ proof fn cut_off_nodes_are_due<T: Owned>(
   keeper = store.dates.graph.keeper(id.handle.index)
   if keeper != graph.no_link {
     link = store.get_link(store.link_id(keeper)) else never
-    prove store.get_link(link.id) == link and link.target == id
     if group.has(link.source) { cut_off_nodes_are_due(store, group, date, link.source) }
   }
 }

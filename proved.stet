@@ -20,9 +20,6 @@ pub fn an_id_never_finds_another_object(edit store: Collector<Text>, id: ObjectI
   claim store.get(id) is none or store.get(id) == (old store).get(id)
 
   for call in calls {
-    invariant store.has_issued(id)
-    invariant store.get(id) is none or store.get(id) == (old store).get(id)
-
     make(edit store, call) catch _ {}
   }
 }

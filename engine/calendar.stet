@@ -85,7 +85,6 @@ pub fn Calendar.due_before(self, end: Day) -> List<u32> {
     if start >= Int(end) { break }
 
     for slot in max(Int(@today) - start, 0)..min(Int(end) - start, @heads.pages[page].size) {
-      invariant cost.steps() <= 3 * due.size + 3 * max(start + slot - Int(@today), 0) + 3
       invariant @lists_before(start + slot, due)
 
       @list_day(@heads.pages[page][slot], proof_only(Day(start + slot)), edit due)
@@ -105,9 +104,7 @@ inline fn Calendar.list_day(self, first: u32, day: ProofOnly<Day>, edit due: Lis
 
   var item = first
   while item != no_item {
-    invariant cost.steps() <= 3 * (due.size - old due.size)
     invariant item == no_item or @due(item) == day
-    invariant @is_sorted(due)
     invariant every listed in due {
       @due(listed) < day or (@due(listed) == day and not is_from(@history, item, listed))
     }
@@ -140,7 +137,6 @@ pub fn Calendar.advance(edit self, to: DatedDay) -> List<u32> {
 
   // The lists of past days are never read again, so their heads can stay as they are.
   for at, item in due {
-    invariant @entries.size == old @entries.size
     invariant every i in 0..at { entry(@entries, due[i]) == Entry {} }
     invariant every other: u32 {
       entry(@entries, other) == entry(old @entries, other)

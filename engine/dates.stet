@@ -283,6 +283,8 @@ fn Dates.spread(edit self, floor: Day = unreached) {
 
   loop {
     invariant @can_spread() and @has_risen_from(old self)
+
+    // No offer is forgotten, so once the queues are empty every link is respected.
     invariant every link: LinkIndex { @stays_handled(old self, link) }
     decreases (@rise_left(), @offers.size())
 

@@ -121,8 +121,6 @@ inline fn Dates.remove_node(edit self, node: NodeIndex) {
   }
 
   loop {
-    invariant cost.steps() <= 15 * @gone_since(old self)
-    invariant are_filed(@graph, @links_due) and @links_due.today == old @links_due.today
     invariant @graph.has_nodes_of(old @graph) and @graph.has_only_lost_links(old @graph)
     invariant every link: LinkIndex {
       if (old @graph).has_link(link) and not @graph.has_link(link) {

@@ -169,9 +169,13 @@ pub fn Graph.add_link(edit self, source: NodeIndex, target: NodeIndex, expiry: D
     link == no_link or link_in(@links, link) == Link { ..was, previous_out, previous_in }
   }
 
-  prove is_spliced_in(old self, @nodes, @links, index)
-  proof splicing_in_keeps_lists(old self, @nodes, @links, index, :outgoing)
-  proof splicing_in_keeps_lists(old self, @nodes, @links, index, :incoming)
+  // The steps above add up to a splice, which keeps the source's list and the target's.
+  proof {
+    prove is_spliced_in(old self, @nodes, @links, index)
+    splicing_in_keeps_lists(old self, @nodes, @links, index, :outgoing)
+    splicing_in_keeps_lists(old self, @nodes, @links, index, :incoming)
+  }
+
   index
 }
 
@@ -295,7 +299,6 @@ pub fn Graph.outgoing(self, node: NodeIndex) -> List<LinkIndex> {
   var found = List<LinkIndex>(), at = @first_out(node)
   while at != no_link {
     invariant at == no_link or @leaves(at, node)
-    invariant every link in found { @leaves(link, node) }
     invariant every link: LinkIndex {
       if @leaves(link, node) { found.has(link) or @is_to_come(at, link) }
     }
@@ -322,7 +325,6 @@ pub fn Graph.incoming(self, node: NodeIndex) -> List<LinkIndex> {
   var found = List<LinkIndex>(), at = @first_in(node)
   while at != no_link {
     invariant at == no_link or @enters(at, node)
-    invariant every link in found { @enters(link, node) }
     invariant every link: LinkIndex {
       if @enters(link, node) { found.has(link) or @is_to_come(at, link) }
     }

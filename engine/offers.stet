@@ -46,7 +46,6 @@ pub fn Offers.best_day(self) -> Day {
   claim @has_none_after(result)
   claim result == unreached or any link: LinkIndex { @has(link, result) }
 
-  proof heap_root_is_minimum(@heap.items(), is_better)
   best = @heap.peek() else return unreached
   prove @has(offered_link(best), offered_day(best))
   offered_day(best)

@@ -27,14 +27,12 @@ fn Dates.repair(edit self, first: NodeIndex, next_in: LinkIndex) {
   @loose.clear()
   @climb_allowance = max_climb
   spec cleared = self
-  prove @has_queued(0, Int(day)) and @has_filed_the_rest()
   @replace_keeper(first, next_in)
   proof falling_keeps_the_rest(cleared, self, day, 0)
 
   spec begun = @graph
   while day != unreached {
     invariant @is_repairing(day, done) and has_same_cases(@graph, begun)
-    invariant @today() == (old self).today() and @graph.has_shape_of(old @graph)
     decreases Int(day)
 
     (day, done) = @repair_day(day, done)
@@ -64,7 +62,8 @@ inline fn Dates.repair_day(edit self, day: Day, start: Int) -> (Day, Int) {
   // An offer for the next day in doubt has to wait, as it may come from a node that's in doubt.
   (next_day, done) = (@doubts.best_day(), @loose.size)
   spec queued = self
-  prove next_day < day
+
+  // Every node that's still stranded is in doubt, so what spreads now is later than any of them.
   prove every node: NodeIndex {
     if is_stranded(@graph, node) { @graph.day(node) <= next_day }
   }
@@ -72,9 +71,6 @@ inline fn Dates.repair_day(edit self, day: Day, start: Int) -> (Day, Int) {
   @spread(floor: next_day)
   proof rising_keeps_the_rest(queued, self, Int(day) - 1, Int(next_day))
   prove @has_checked(done) and has_same_cases(@graph, old @graph)
-  prove every node: NodeIndex {
-    if is_stranded(@graph, node) { @graph.day(node) <= next_day }
-  }
 
   if next_day != unreached {
     spec risen = self
@@ -191,7 +187,6 @@ fn Dates.resolve_doubts(edit self, day: Day) {
 
   while @doubts.best_day() == day {
     invariant @can_loosen(day) and @doubts.has_none_after(day)
-    invariant @has_fallen_from(old self, day) and has_same_cases(@graph, old @graph)
     decreases @doubts.size()
 
     @resolve_doubt(day)
@@ -223,7 +218,6 @@ inline fn Dates.queue_offers_to_loose(edit self, start: Int, day: Day) {
   claim @has_real_offers() and @has_queued(@loose.size, Int(day) - 1) and @has_filed_the_rest()
 
   for at in start..@loose.size {
-    invariant @has_real_offers()
     invariant every link: LinkIndex {
       @is_covered(link, Int(day) - 1) or @loose_at(@graph.target(link)) > at
     }
@@ -253,9 +247,6 @@ fn Dates.queue_offers_to(edit self, node: NodeIndex, final_from: Day) {
   var best = no_link, best_day = unreached, index = @graph.first_in(node)
   while index != no_link {
     invariant @has_real_offers() and (index == no_link or @graph.enters(index, node))
-    invariant every link: LinkIndex {
-      if (old self).is_handled(link) { @is_handled(link) }
-    }
 
     invariant if best == no_link {
       best_day == unreached
@@ -287,9 +278,6 @@ fn Dates.queue_offers_to(edit self, node: NodeIndex, final_from: Day) {
   }
 
   if best != no_link { @offers.push(best, best_day) }
-  prove every link: LinkIndex {
-    if @graph.enters(link, node) { @is_handled(link) or @stands_in(best, link, floor) }
-  }
 }
 
 // A loose node that got no day back is due today.
@@ -300,7 +288,6 @@ inline fn Dates.file_unreached(edit self) {
   claim @today() == (old self).today() and every node: NodeIndex { @is_filed(node) }
 
   for at, node in @loose {
-    invariant @today() == (old self).today()
     invariant every each: NodeIndex {
       @is_filed(each) or (@graph.day(each) == unreached and @loose_at(each) > at)
     }

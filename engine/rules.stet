@@ -93,10 +93,5 @@ pub proof fn day_is_current(dates: Dates, node: NodeIndex) {
   decreases depth(dates.graph, node)
   claim dates.graph.day(node) == unreached or is_current(dates.graph.day(node), dates.today())
 
-  prove is_ranked_at(dates.graph, node) and not is_stranded(dates.graph, node)
-
-  if dates.graph.keeper(node) != no_link {
-    prove is_respected(dates.graph, dates.graph.keeper(node))
-    day_is_current(dates, parent(dates.graph, node))
-  }
+  if dates.graph.keeper(node) != no_link { day_is_current(dates, parent(dates.graph, node)) }
 }

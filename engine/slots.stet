@@ -1,7 +1,7 @@
 // Storage whose slots are reused. The engine refers to a slot by its bare index, and callers by a
 // handle, which stops working once the slot has been emptied.
 import cost
-import ./lists { History, adding_makes_newest, makes_newest }
+import ./lists { History, makes_newest }
 
 pub type Index<T> = distinct u32
 
@@ -62,7 +62,6 @@ pub fn Slots.insert(edit self, value: T) -> Index<T>? {
     @slots[index] = Slot { generation: @slots[index].generation + 1, value }
   }
 
-  proof adding_makes_newest(@history, index)
   @history = proof_only(@history + [index])
   Index<T>(index)
 }

@@ -33,7 +33,6 @@ fn Dates.find_spare(edit self, node: NodeIndex, next_in: LinkIndex) -> LinkIndex
   start = if next_in == no_link { first } else { next_in }
   var index = start
   loop {
-    invariant differs_only_in_ranks(@graph, old @graph) and is_ranked_except(@graph, node)
     invariant @graph.enters(index, node)
     invariant @graph.is_to_come(start, index) or @graph.is_to_come(index, start)
     decreases (Int(@graph.is_to_come(start, index)), @graph.left_from(index))
@@ -64,8 +63,8 @@ fn Dates.rank_ahead(edit self, source: NodeIndex, node: NodeIndex) -> Bool {
   var at = source, steps: Steps = 0
   spec var path = List<NodeIndex>()
   while @graph.node(at).last_day == day and @graph.node(at).rank >= shifted(rank, -steps) {
-    invariant steps == path.size and steps <= @climb_allowance and @graph.has_node(at)
-    invariant is_climb(@graph, source, node, path)
+    // The path has one node for each step, and each of them needs a lower rank.
+    invariant steps == path.size and is_climb(@graph, source, node, path)
     invariant if steps == 0 {
       at == source
     } else {

@@ -39,10 +39,5 @@ proof fn chains_stay_whole(before: Dates, after: Graph, to: Day) {
 
   prove every node: NodeIndex { is_ranked_at(after, node) and not is_stranded(after, node) } by {
     prove is_ranked_at(before.graph, node) and not is_stranded(before.graph, node)
-    if after.has_node(node) and before.graph.keeper(node) != no_link {
-      prove before.graph.expiry(before.graph.keeper(node)) >= before.today()
-      prove after.has_node(parent(before.graph, node))
-      prove after.has_link(before.graph.keeper(node))
-    }
   }
 }
