@@ -124,6 +124,14 @@ test "an object that loses its chain can be saved until the day ends" {
   expect store.free_before(9) == ["stray"]
 }
 
+test "a refusal says why" {
+  expect "{Refusal.no_such_object}" == "the object has been freed"
+  expect "{Refusal.no_such_link}" == "the link has lapsed or been removed"
+  expect "{Refusal.in_the_past}" == "the date is before the collector's today"
+  expect "{Refusal.would_shorten}" == "the link already lasts longer than that"
+  expect "{Refusal.full}" == "a collector holds at most 4294967295 objects, and as many links"
+}
+
 test "the calendar can't go back" {
   var store = new_store()
   expect store.advance(january(7)) fails :in_the_past

@@ -35,7 +35,10 @@ test "it agrees with a map from items to days" (steps: List<Step>) {
         calendar.file(item, forever)
         model[item] = forever
       }
-      :unfile(item) => if model.swap_remove(item) is not none { calendar.unfile(item) }
+      :unfile(item) => {
+        calendar.unfile(item)
+        _ = model.swap_remove(item)
+      }
       :advance(wait) => {
         today = wait.after(today)
         due = calendar.advance(today)

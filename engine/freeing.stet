@@ -107,7 +107,7 @@ fn Dates.remove_nodes(edit self, due: [u32], left: DatedDay) -> List<Expired> {
   expired
 }
 
-// Removes a node, and the links at either end of which it stands.
+// Removes a node, along with the links that leave it or lead to it.
 inline fn Dates.remove_node(edit self, node: NodeIndex) {
   proved require @graph.has_node(node) and are_filed(@graph, @links_due)
   claim never panics

@@ -203,8 +203,7 @@ inline fn Dates.resolve_doubt(edit self, day: Day) {
   keeper = @doubts.pop()
   node = @graph.link(keeper).target
 
-  // Nothing changes the keeper of a node in doubt, but testing that is much simpler than proving
-  // it.
+  // A node in doubt always has the same keeper, but that's far simpler to test than to prove.
   if @offer(keeper) < day and @graph.node(node).keeper == keeper {
     @replace_keeper(node, @graph.next_in(keeper))
   }

@@ -108,14 +108,15 @@ pub spec fn Slots.extent(self) -> Int { @slots.size }
 // The number of slots in use.
 pub spec fn Slots.count(self) -> Int { @slots.count(slot => slot.generation % 2 == 1) }
 
+// The limits are written out again here, so that a slip in a constant can't refuse callers early.
 pub spec fn Slots.is_full(self) -> Bool {
   opaque
 
-  @slots.size == capacity and every slot in @slots { slot.is_taken() }
+  @slots.size == 0xffff_ffff and every slot in @slots { slot.is_taken() }
 }
 
 // Whether a slot is in use, or has been used too often to be used again.
-spec fn Slot.is_taken(self) -> Bool { @generation % 2 == 1 or @generation == last_generation }
+spec fn Slot.is_taken(self) -> Bool { @generation % 2 == 1 or @generation == 0xffff_fffe }
 
 pub spec fn Slots.generation(self, index: Index<T>) -> Int {
   if u32(index) < @slots.size { @slots[u32(index)].generation } else { 0 }
