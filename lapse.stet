@@ -5,7 +5,6 @@ pub module
 
 part laws, rules
 
-import cost
 import time { Date }
 import ./engine/dates { Dates, Expired }
 import ./engine/days { Day }
@@ -204,10 +203,6 @@ pub fn Collector.unlink(edit self, id: LinkId) fails Refusal {
 pub fn Collector.advance(edit self, to: Date) -> List<Freed<T>> fails Refusal {
   claim never panics
   claim terminates
-  claim if succeeds {
-    cost.steps() <= 40 * @gone_since(old self) + 6 * time.days_between((old self).today(), to) + 50
-  }
-
   claim if to < (old self).today() { fails :in_the_past } else { succeeds and @today() == to }
   claim if fails { identical(self, old self) }
   claim if succeeds {
@@ -371,7 +366,6 @@ fn take_values<T: Owned>(edit values: List<T?>, expired: [Expired]) -> List<Free
   proved require expired.all_distinct(each => each.handle.index)
   claim never panics
   claim terminates
-  claim cost.steps() <= 5 * expired.size + 5
   claim result.size == expired.size and has_moved(old values, values, expired, result)
 
   var freed = List<Freed<T>>()

@@ -138,11 +138,6 @@ pub spec fn Collector.reports_losses(self, before: Collector<T>, freed: [Freed<T
     }
 }
 
-// The number of objects and links that have been removed.
-pub spec fn Collector.gone_since(self, before: Collector<T>) -> Int {
-  @dates.gone_since(before.dates)
-}
-
 // Ids
 
 // Whether an id is one that the collector has given out, and so will never give out again.

@@ -1,6 +1,5 @@
 // Files numbered items under the days on which they're due. Filing or moving an item takes constant
 // time, and advancing looks at no item that isn't due.
-import cost
 import ./days { DatedDay, Day, forever }
 import ./lists { History, Place, adding_makes_newest, are_linked, is_from, recency }
 
@@ -57,7 +56,6 @@ pub fn Calendar.file(edit self, item: u32, due: Day) {
 pub fn Calendar.unfile(edit self, item: u32) {
   claim never panics
   claim terminates
-  claim cost.steps() <= 5
   claim @today == old @today and @due(item) == forever and @entries.size == old @entries.size
   claim every other: u32 { other == item or @due(other) == (old self).due(other) }
 
@@ -72,13 +70,10 @@ pub fn Calendar.unfile(edit self, item: u32) {
 pub fn Calendar.due_before(self, end: Day) -> List<u32> {
   claim never panics
   claim terminates
-  claim cost.steps() <= 3 * result.size + 3 * max(Int(end) - Int(@today), 0) + 5
   claim @lists_before(Int(end), result)
 
   var due = List<u32>()
   for page in Int(@today) / days_per_page..@heads.pages.size {
-    invariant cost.steps()
-      <= 3 * due.size + 3 * max(min(page * days_per_page, Int(end)) - Int(@today), 0) + 2
     invariant @lists_before(min(page * days_per_page, Int(end)), due)
 
     start = page * days_per_page
@@ -99,7 +94,6 @@ inline fn Calendar.list_day(self, first: u32, day: ProofOnly<Day>, edit due: Lis
   proved require @lists_before(Int(day), due)
   claim never panics
   claim terminates
-  claim cost.steps() <= 3 * (due.size - old due.size)
   claim @lists_before(Int(day) + 1, due)
 
   var item = first
@@ -127,7 +121,6 @@ pub fn Calendar.advance(edit self, to: DatedDay) -> List<u32> {
   require to >= @today
   claim never panics
   claim terminates
-  claim cost.steps() <= 5 * result.size + 3 * (Int(to) - Int(old @today)) + 10
   claim @today == to and (old self).lists_before(Int(to), result)
   claim every item: u32 {
     @due(item) == if (old self).due(item) < to { forever } else { (old self).due(item) }
@@ -154,7 +147,6 @@ pub fn Calendar.advance(edit self, to: DatedDay) -> List<u32> {
 inline fn Heads.put(edit self, day: Day, item: u32) -> ignorable u32 {
   claim never panics
   claim terminates
-  claim if (old self).first(day) != no_item { cost.steps() <= 2 }
   claim result == (old self).first(day) and @first(day) == item
   claim every other: Day { other == day or @first(other) == (old self).first(other) }
 

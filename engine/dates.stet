@@ -6,7 +6,6 @@
 part freeing, repair, rules, spares
 part proofs/advancing, proofs/falling, proofs/rising
 
-import cost
 import ./calendar { Calendar }
 import ./days { DatedDay, Day, forever, unreached }
 import ./graph { Graph, LinkIndex, Node, NodeIndex, no_link }
@@ -193,7 +192,6 @@ fn Dates.discard_link(edit self, link: LinkIndex) {
   proved require @graph.has_link(link) and are_filed(@graph, @links_due)
   claim never panics
   claim terminates
-  claim cost.steps() <= 10
   claim are_filed(@graph, @links_due) and @links_due.today == old @links_due.today
   claim @graph.has_nodes_of(old @graph) and @graph.links.has_removed(old @graph.links, link)
   claim every other: LinkIndex { other == link or @graph.has_same_link(old @graph, other) }

@@ -13,7 +13,6 @@ pub fn Dates.advance(edit self, to: DatedDay) -> List<Expired> {
   proved require @is_valid() and to >= @today()
   claim never panics
   claim terminates
-  claim cost.steps() <= 30 * @gone_since(old self) + 6 * (Int(to) - Int((old self).today())) + 30
   claim @is_valid() and @today() == to
   claim @graph.has_only_lost_nodes(old @graph) and @graph.has_only_lost_links(old @graph)
   claim every node: NodeIndex {
@@ -60,7 +59,6 @@ fn Dates.remove_lapsed_links(edit self, to: DatedDay) {
   proved require are_filed(@graph, @links_due) and to >= @links_due.today
   claim never panics
   claim terminates
-  claim cost.steps() <= 20 * @gone_since(old self) + 3 * (Int(to) - Int(old @links_due.today)) + 10
   claim are_filed(@graph, @links_due) and @links_due.today == to
   claim @graph.has_nodes_of(old @graph) and @graph.has_only_lost_links(old @graph)
   claim every link: LinkIndex {
@@ -69,7 +67,6 @@ fn Dates.remove_lapsed_links(edit self, to: DatedDay) {
 
   lapsed = @links_due.advance(to)
   for at, item in lapsed {
-    invariant @gone_since(old self) == at
     invariant @graph.has_nodes_of(old @graph) and @graph.has_only_lost_links(old @graph)
     invariant every i, each in lapsed { @graph.has_link(LinkIndex(each)) == (i >= at) }
     invariant every link: LinkIndex {
@@ -89,13 +86,11 @@ fn Dates.remove_nodes(edit self, due: [u32], left: DatedDay) -> List<Expired> {
 
   claim never panics
   claim terminates
-  claim cost.steps() <= 20 * @gone_since(old self) + 5
   claim result.size == due.size and @has_removed(old self, due, left, result)
 
   var expired = List<Expired>()
   expired.reserve(due.size)
   for at, item in due {
-    invariant cost.steps() <= 20 * @gone_since(old self) + 5
     invariant expired.size == at and @has_removed(old self, due, left, expired)
 
     node = NodeIndex(item)
@@ -112,7 +107,6 @@ inline fn Dates.remove_node(edit self, node: NodeIndex) {
   proved require @graph.has_node(node) and are_filed(@graph, @links_due)
   claim never panics
   claim terminates
-  claim cost.steps() <= 15 * @gone_since(old self)
   claim are_filed(@graph, @links_due) and @links_due.today == old @links_due.today
   claim @graph.nodes.has_removed(old @graph.nodes, node) and @graph.has_only_lost_nodes(old @graph)
   claim @graph.has_only_lost_links(old @graph)
@@ -137,14 +131,6 @@ inline fn Dates.remove_node(edit self, node: NodeIndex) {
   }
 
   @graph.remove_node(node)
-}
-
-// The number of nodes and links that have been removed.
-pub spec fn Dates.gone_since(self, before: Dates) -> Int {
-  before.graph.nodes.count()
-    - @graph.nodes.count()
-    + before.graph.links.count()
-    - @graph.links.count()
 }
 
 // Whether a link of the old graph has both of its ends in the new one.

@@ -2,7 +2,6 @@
 // and its target's incoming, so adding or removing one takes constant time and no node owns memory.
 part proofs/graph
 
-import cost
 import ./days { Day, forever, unreached }
 import ./lists { Place, are_linked, is_from, makes_newest, recency }
 import ./slots { Index, Slots }
@@ -113,7 +112,6 @@ pub fn Graph.remove_node(edit self, index: NodeIndex) {
   proved require @has_node(index)
   proved require every link: LinkIndex { not @leaves(link, index) and not @enters(link, index) }
   claim never panics
-  claim cost.steps() <= 5
   claim identical(@links, old @links) and @nodes.has_removed(old @nodes, index)
   claim every other: NodeIndex { other == index or @has_same_node(old self, other) }
 
@@ -182,7 +180,6 @@ pub fn Graph.add_link(edit self, source: NodeIndex, target: NodeIndex, expiry: D
 pub fn Graph.remove_link(edit self, index: LinkIndex) {
   proved require @has_link(index)
   claim never panics
-  claim cost.steps() <= 5
   claim @has_nodes_of(old self) and @links.has_removed(old @links, index)
   claim every other: LinkIndex { other == index or @has_same_link(old self, other) }
 

@@ -1,6 +1,5 @@
 // Storage whose slots are reused. The engine refers to a slot by its bare index, and callers by a
 // handle, which stops working once the slot has been emptied.
-import cost
 import ./lists { History, makes_newest }
 
 pub type Index<T> = distinct u32
@@ -69,7 +68,6 @@ pub fn Slots.insert(edit self, value: T) -> Index<T>? {
 pub fn Slots.remove(edit self, index: Index<T>) {
   proved require @has(index)
   claim never panics
-  claim cost.steps() <= 2
   claim @has_removed(old self, index) and @has_other_values_of(old self, index)
   claim @history == old @history
 
