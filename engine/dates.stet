@@ -284,7 +284,7 @@ fn Dates.spread(edit self, floor: Day = unreached) {
 
     // No offer is forgotten, so once the queues are empty every link is respected.
     invariant every link: LinkIndex { @stays_handled(old self, link) }
-    decreases (@rise_left(), @offers.size())
+    decreases (@rise_left(), @offers.total_days())
 
     if @settled.size > 0 {
       @make_offers()
@@ -303,13 +303,51 @@ inline fn Dates.take_best_offer(edit self) {
   claim terminates
   claim @can_spread() and @has_risen_from(old self)
   claim every link: LinkIndex { @stays_handled(old self, link) }
-  claim @rise_left() <= (old self).rise_left() and @offers.size() < (old @offers).size()
+  claim @rise_left() <= (old self).rise_left() and @offers.total_days() < (old @offers).total_days()
 
   day = @offers.best_day()
-  link = @offers.pop()
+  var link = @offers.pop()
+  target = @graph.link(link).target
+  if @graph.node(target).last_day >= day { return }
 
   // A repair may have taken the source's day away while the offer waited.
-  if @offer(link) == day { @consider(link, day) }
+  if @offer(link) < day { link = @best_link_to(target) }
+  if link == no_link { return }
+
+  offer = @offer(link)
+  if offer >= day { @consider(link, offer) } else { @offers.push(link, offer) }
+}
+
+// Returns the link that offers a node most, or no_link if none offers it anything.
+fn Dates.best_link_to(self, node: NodeIndex) -> LinkIndex {
+  proved require @graph.has_node(node)
+  claim never panics
+  claim terminates
+  claim is_best_link(@graph, result, node)
+
+  var best = no_link, best_day = unreached, index = @graph.first_in(node)
+  while index != no_link {
+    invariant index == no_link or @graph.enters(index, node)
+    invariant if best == no_link {
+      best_day == unreached
+    } else {
+      @graph.enters(best, node) and unreached < best_day == offer_of(@graph, best)
+    }
+
+    invariant every link: LinkIndex {
+      if @graph.enters(link, node) {
+        @graph.is_to_come(index, link) or offer_of(@graph, link) <= best_day
+      }
+    }
+
+    decreases @graph.left_from(index)
+
+    day = @offer(index)
+    if day > best_day { (best, best_day) = (index, day) }
+    index = @graph.next_in(index)
+  }
+
+  best
 }
 
 // Passes on the day of the node that was settled first.

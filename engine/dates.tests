@@ -42,6 +42,18 @@ test "a repair stops at a link that still limits what's behind it" {
   expect dates.loose == [shelf]
 }
 
+test "a node whose best offer is lost while it waits takes its next best" {
+  var dates = Dates.new(1)
+  (case, form, notes) = (dates.case(), dates.node(), dates.node())
+  keeper = dates.link(case, form)
+  dates.link(form, notes, 30)
+  dates.link(notes, form)
+  next_best = dates.link(case, form, 20)
+  dates.link(case, form, 10)
+  dates.remove_link(keeper)
+  expect dates.chain(form) == [next_best] and dates.graph.node(notes).last_day == 20
+}
+
 test "a spare link saves a repair, however deep it is" {
   var dates = Dates.new(1)
   middle = dates.hang_chain(dates.case(), 10 * max_climb)

@@ -31,6 +31,7 @@ pub fn Offers.push(edit self, link: LinkIndex, day: Day) {
   proved require day > unreached
   claim never panics
   claim terminates
+  claim @total_days() == (old self).total_days() + Int(day)
   claim every other: LinkIndex {
     every its_day: Day {
       @has(other, its_day) == ((old self).has(other, its_day) or (other == link and its_day == day))
@@ -58,7 +59,7 @@ pub fn Offers.pop(edit self) -> LinkIndex {
   proved require best > unreached
   claim never panics
   claim terminates
-  claim (old self).has(result, best) and @size() == (old self).size() - 1
+  claim (old self).has(result, best) and @total_days() == (old self).total_days() - Int(best)
   claim every link: LinkIndex {
     every day: Day {
       if @has(link, day) { (old self).has(link, day) }
@@ -74,7 +75,14 @@ pub fn Offers.pop(edit self) -> LinkIndex {
   offered_link(@heap.pop(is_better) else never)
 }
 
-pub spec fn Offers.size(self) -> Int { @heap.size }
+// This falls when an offer is taken out, even if one for an earlier day then takes its place.
+pub spec fn Offers.total_days(self) -> Int {
+  opaque
+
+  claim result >= 0
+
+  @heap.items().sum(offer => Int(offered_day(offer)))
+}
 
 pub spec fn Offers.has(self, link: LinkIndex, day: Day) -> Bool {
   opaque

@@ -57,7 +57,7 @@ inline fn Dates.repair_day(edit self, day: Day, start: Int) -> (Day, Int) {
 
   @check_loose(start, day)
   proof falling_keeps_the_rest(old self, self, day, start)
-  @queue_offers_to_loose(start, day)
+  @queue_offers_to_loose(start)
 
   // An offer for the next day in doubt has to wait, as it may come from a node that's in doubt.
   (next_day, done) = (@doubts.best_day(), @loose.size)
@@ -69,7 +69,7 @@ inline fn Dates.repair_day(edit self, day: Day, start: Int) -> (Day, Int) {
   }
 
   @spread(floor: next_day)
-  proof rising_keeps_the_rest(queued, self, Int(day) - 1, Int(next_day))
+  proof rising_keeps_the_rest(queued, self)
   prove @has_checked(done) and has_same_cases(@graph, old @graph)
 
   if next_day != unreached {
@@ -187,7 +187,7 @@ fn Dates.resolve_doubts(edit self, day: Day) {
 
   while @doubts.best_day() == day {
     invariant @can_loosen(day) and @doubts.has_none_after(day)
-    decreases @doubts.size()
+    decreases @doubts.total_days()
 
     @resolve_doubt(day)
   }
@@ -197,7 +197,8 @@ inline fn Dates.resolve_doubt(edit self, day: Day) {
   proved require @can_loosen(day) and @doubts.best_day() == day
   claim never panics except [shifted]
   claim terminates
-  claim @can_loosen(day) and @doubts.has_none_after(day) and @doubts.size() < (old @doubts).size()
+  claim @can_loosen(day) and @doubts.has_none_after(day)
+  claim @doubts.total_days() < (old @doubts).total_days()
   claim @has_fallen_from(old self, day) and has_same_cases(@graph, old @graph)
 
   keeper = @doubts.pop()
@@ -209,74 +210,33 @@ inline fn Dates.resolve_doubt(edit self, day: Day) {
   }
 }
 
-inline fn Dates.queue_offers_to_loose(edit self, start: Int, day: Day) {
+// Only a node's best offer is queued. If that's lost while it waits, `spread` finds the next best.
+inline fn Dates.queue_offers_to_loose(edit self, start: Int) {
   proved require 0 <= start <= @loose.size and @has_real_offers()
-  proved require @has_queued(start, Int(day)) and @has_filed_the_rest()
+  proved require @has_queued(start) and @has_filed_the_rest()
   claim never panics
   claim terminates
-  claim @has_real_offers() and @has_queued(@loose.size, Int(day) - 1) and @has_filed_the_rest()
+  claim @has_real_offers() and @has_queued(@loose.size) and @has_filed_the_rest()
 
   for at in start..@loose.size {
-    invariant every link: LinkIndex {
-      @is_covered(link, Int(day) - 1) or @loose_at(@graph.target(link)) > at
-    }
+    invariant every link: LinkIndex { @is_handled(link) or @loose_at(@graph.target(link)) > at }
 
     proof lists.recency_is_latest(@loose, at)
-    @queue_offers_to(@loose[at], day)
+    @queue_best_offer(@loose[at])
   }
 }
 
-// A source whose day is `final_from` or later won't lose it, so only the best of their offers is
-// needed. Any other source may still come loose.
-fn Dates.queue_offers_to(edit self, node: NodeIndex, final_from: Day) {
-  spec floor = Int(final_from) - 1
-
+fn Dates.queue_best_offer(edit self, node: NodeIndex) {
   proved require @graph.has_node(node) and @has_real_offers()
   claim never panics
   claim terminates
   claim @has_real_offers()
   claim every link: LinkIndex {
-    if (old self).is_handled(link) { @is_handled(link) }
+    if (old self).is_handled(link) or @graph.enters(link, node) { @is_handled(link) }
   }
 
-  claim every link: LinkIndex {
-    if @graph.enters(link, node) { @is_covered(link, floor) }
-  }
-
-  var best = no_link, best_day = unreached, index = @graph.first_in(node)
-  while index != no_link {
-    invariant @has_real_offers() and (index == no_link or @graph.enters(index, node))
-
-    invariant if best == no_link {
-      best_day == unreached
-    } else {
-      @graph.enters(best, node)
-        and unreached < best_day == offer_of(@graph, best)
-        and @graph.day(@graph.source(best)) >= final_from
-    }
-
-    invariant every link: LinkIndex {
-      if @graph.enters(link, node) {
-        @graph.is_to_come(index, link) or @is_handled(link) or offer_of(@graph, link) <= best_day
-      }
-    }
-
-    decreases @graph.left_from(index)
-
-    link = @graph.link(index)
-    day = @offer(index)
-    if day > best_day {
-      if @graph.node(link.source).last_day >= final_from {
-        (best, best_day) = (index, day)
-      } else {
-        @offers.push(index, day)
-      }
-    }
-
-    index = @graph.next_in(index)
-  }
-
-  if best != no_link { @offers.push(best, best_day) }
+  best = @best_link_to(node)
+  if best != no_link { @offers.push(best, @offer(best)) }
 }
 
 // A loose node that got no day back is due today.

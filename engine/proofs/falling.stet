@@ -102,26 +102,11 @@ spec fn Dates.has_checked(self, done: Int) -> Bool {
     }
 }
 
-// Whether a link is handled, or else one that's as good is, whose source's day is after `floor` and
-// so won't be lost.
-spec fn Dates.is_covered(self, link: LinkIndex, floor: Int) -> Bool {
-  @is_handled(link) or any better: LinkIndex { @stands_in(better, link, floor) }
-}
-
-spec fn Dates.stands_in(self, better: LinkIndex, link: LinkIndex, floor: Int) -> Bool {
-  @graph.enters(better, @graph.target(link))
-    and Int(@graph.day(@graph.source(better))) > floor
-    and offer_of(@graph, better) >= offer_of(@graph, link)
-    and @is_handled(better)
-}
-
-// Whether every link is covered, apart from those to loose nodes that are yet to look for offers.
-spec fn Dates.has_queued(self, done: Int, floor: Int) -> Bool {
+// Whether every link is handled, apart from those to loose nodes that are yet to look for offers.
+spec fn Dates.has_queued(self, done: Int) -> Bool {
   opaque
 
-  every link: LinkIndex {
-    @is_covered(link, floor) or @loose_at(@graph.target(link)) > done
-  }
+  every link: LinkIndex { @is_handled(link) or @loose_at(@graph.target(link)) > done }
 }
 
 // Loose nodes are only filed once it's known whether they get a day back.
@@ -146,7 +131,7 @@ spec fn Dates.is_repairing(self, day: Day, done: Int) -> Bool {
     and @offers.has_none_after(day)
     and @settled.size == 0
     and @has_checked(done)
-    and @has_queued(done, Int(day))
+    and @has_queued(done)
     and @has_filed_the_rest()
     and (day != unreached or done == @loose.size)
 }
@@ -163,8 +148,8 @@ proof fn falling_keeps_the_rest(before: Dates, after: Dates, day: Day, done: Int
   require after.has_fallen_from(before, day), 0 <= done <= before.loose.size
   require identical(after.offers, before.offers), identical(after.nodes_due, before.nodes_due)
   require before.settled.size == 0, after.settled.size == 0
-  require before.has_queued(done, Int(day)), before.has_filed_the_rest()
-  claim after.has_queued(done, Int(day))
+  require before.has_queued(done), before.has_filed_the_rest()
+  claim after.has_queued(done)
   claim after.has_filed_the_rest()
 
   prove every link: LinkIndex {
@@ -172,28 +157,12 @@ proof fn falling_keeps_the_rest(before: Dates, after: Dates, day: Day, done: Int
       after.is_handled(link) or after.loose_at(after.graph.target(link)) > done
     }
   }
-
-  prove every link: LinkIndex {
-    every better: LinkIndex {
-      if before.stands_in(better, link, Int(day)) {
-        after.stands_in(better, link, Int(day)) or after.loose_at(after.graph.target(link)) > done
-      }
-    }
-  }
 }
 
-proof fn rising_keeps_the_rest(before: Dates, after: Dates, floor: Int, lower: Int) {
-  require after.has_risen_from(before), after.loose == before.loose, lower <= floor
+proof fn rising_keeps_the_rest(before: Dates, after: Dates) {
+  require after.has_risen_from(before), after.loose == before.loose
   require every link: LinkIndex { after.stays_handled(before, link) }
-  require before.has_queued(before.loose.size, floor), before.has_filed_the_rest()
-  claim after.has_queued(after.loose.size, lower)
+  require before.has_queued(before.loose.size), before.has_filed_the_rest()
+  claim after.has_queued(after.loose.size)
   claim after.has_filed_the_rest()
-
-  prove every link: LinkIndex {
-    every better: LinkIndex {
-      if before.stands_in(better, link, floor) {
-        after.is_handled(link) or after.stands_in(better, link, lower)
-      }
-    }
-  }
 }

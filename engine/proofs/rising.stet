@@ -1,12 +1,29 @@
 // What holds while `spread` raises days. A link may offer more than its target has for a while, as
-// long as its source or its offer is in a queue.
+// long as its source, or an offer that's as good, is in a queue.
 part of dates
 
 // Whether a link is respected, or will be looked at before `spread` is done with its offer.
 spec fn Dates.is_handled(self, link: LinkIndex) -> Bool {
   is_respected(@graph, link)
     or @is_settled(@graph.source(link))
-    or @offers.has(link, offer_of(@graph, link))
+    or @awaits(@graph.target(link), offer_of(@graph, link))
+}
+
+// Whether the queue has an offer to a node, of this day or a later one.
+spec fn Dates.awaits(self, node: NodeIndex, day: Day) -> Bool {
+  any link: LinkIndex {
+    any its_day: Day {
+      @offers.has(link, its_day) and @graph.target(link) == node and its_day >= day
+    }
+  }
+}
+
+// Whether no link offers a node more than this one does. no_link stands for an offer of nothing.
+spec fn is_best_link(graph: Graph, best: LinkIndex, node: NodeIndex) -> Bool {
+  day = if best == no_link { unreached } else { offer_of(graph, best) }
+  (best == no_link or (graph.enters(best, node) and day > unreached)) and every link: LinkIndex {
+    if graph.enters(link, node) { offer_of(graph, link) <= day }
+  }
 }
 
 // Whether this link is handled, unless it wasn't before and its offer hasn't changed.
