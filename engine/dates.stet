@@ -3,7 +3,7 @@
 // A link *offers* its target the earlier of its own expiry and its source's last day. A node's last
 // day is its best offer, and the link that made it is its *keeper*. Following keepers backward
 // always ends at an open case, which is why a loop can't keep itself.
-part freeing, repair, rules, spares
+part freeing, repair, rules, shortlists, spares
 part proofs/advancing, proofs/falling, proofs/rising
 
 import ./calendar { Calendar }
@@ -18,6 +18,7 @@ pub type Dates {
   // Each node is filed under its last day, and each link under its expiry.
   pub readonly nodes_due: Calendar,
   links_due: Calendar,
+  shortlists: Shortlists = Shortlists {},
   // The rest is an update's working space, which is kept only to reuse its memory.
   offers: Offers = Offers.new(),
   settled: Deque<NodeIndex> = Deque(),
@@ -128,7 +129,7 @@ pub fn Dates.close_case(edit self, node: NodeIndex) {
     is_open(@graph, each) == (each != node and is_open(old @graph, each))
   }
 
-  if @is_open_case(node) { @repair(node, no_link) }
+  if @is_open_case(node) { @repair(node) }
 }
 
 // Returns none if there's no room.
@@ -183,9 +184,9 @@ pub fn Dates.remove_link(edit self, link: LinkIndex) {
     and @graph.links.has_removed(old @graph.links, link)
   claim every other: LinkIndex { other == link or @graph.has_same_link(old @graph, other) }
 
-  (target, next_in) = (@graph.link(link).target, @graph.next_in(link))
+  target = @graph.link(link).target
   @discard_link(link)
-  if @graph.node(target).keeper == link { @repair(target, next_in) }
+  if @graph.node(target).keeper == link { @repair(target) }
 }
 
 fn Dates.discard_link(edit self, link: LinkIndex) {
@@ -203,24 +204,28 @@ fn Dates.discard_link(edit self, link: LinkIndex) {
 // Passes on what a link offers, now that it's new or has been extended.
 fn Dates.take_effect(edit self, link: LinkIndex) {
   proved require @graph.has_link(link) and is_ranked(@graph) and @links_are_filed() and @is_idle()
-  proved require every other: LinkIndex { other == link or is_respected(@graph, other) }
+  proved require every other: LinkIndex {
+    other == link or (is_respected(@graph, other) and @is_listed(other))
+  }
+
   proved require every node: NodeIndex { not is_stranded(@graph, node) and @is_filed(node) }
   claim never panics except [shifted]
   claim terminates
   claim @is_valid() and @today() == (old self).today() and has_same_cases(@graph, old @graph)
   claim @graph.has_shape_of(old @graph)
 
-  @consider(link, @offer(link))
+  @shortlists.note(@graph, link)
+  @consider(link, offer(@graph, link))
   @spread()
 }
 
-inline fn Dates.offer(self, index: LinkIndex) -> Day {
-  proved require @graph.has_link(index)
+inline fn offer(graph: Graph, index: LinkIndex) -> Day {
+  proved require graph.has_link(index)
   claim never panics
-  claim result == offer_of(@graph, index)
+  claim result == offer_of(graph, index)
 
-  link = @graph.link(index)
-  min(link.expiry, @graph.node(link.source).last_day)
+  link = graph.link(index)
+  min(link.expiry, graph.node(link.source).last_day)
 }
 
 // Gives a link's target this day, if that's an improvement.
@@ -268,7 +273,7 @@ fn Dates.settle(edit self, index: NodeIndex, day: Day, keeper: LinkIndex, rank: 
 // best offer is always taken first, so no node is settled twice.
 // Offers of `floor` or earlier are left waiting.
 fn Dates.spread(edit self, floor: Day = unreached) {
-  proved require @can_spread()
+  proved require @can_spread() and @lists_offers()
   proved require every node: NodeIndex {
     if is_stranded(@graph, node) { @graph.day(node) <= floor }
   }
@@ -298,6 +303,7 @@ fn Dates.spread(edit self, floor: Day = unreached) {
 
 inline fn Dates.take_best_offer(edit self) {
   proved require @can_spread() and @offers.best_day() > unreached
+  proved require @settled.size == 0 and @lists_offers()
   proved require is_past_stranded(@graph, @offers.best_day())
   claim never panics except [shifted]
   claim terminates
@@ -311,43 +317,11 @@ inline fn Dates.take_best_offer(edit self) {
   if @graph.node(target).last_day >= day { return }
 
   // A repair may have taken the source's day away while the offer waited.
-  if @offer(link) < day { link = @best_link_to(target) }
+  if offer(@graph, link) < day { link = @best_link_to(target) }
   if link == no_link { return }
 
-  offer = @offer(link)
-  if offer >= day { @consider(link, offer) } else { @offers.push(link, offer) }
-}
-
-// Returns the link that offers a node most, or no_link if none offers it anything.
-fn Dates.best_link_to(self, node: NodeIndex) -> LinkIndex {
-  proved require @graph.has_node(node)
-  claim never panics
-  claim terminates
-  claim is_best_link(@graph, result, node)
-
-  var best = no_link, best_day = unreached, index = @graph.first_in(node)
-  while index != no_link {
-    invariant index == no_link or @graph.enters(index, node)
-    invariant if best == no_link {
-      best_day == unreached
-    } else {
-      @graph.enters(best, node) and unreached < best_day == offer_of(@graph, best)
-    }
-
-    invariant every link: LinkIndex {
-      if @graph.enters(link, node) {
-        @graph.is_to_come(index, link) or offer_of(@graph, link) <= best_day
-      }
-    }
-
-    decreases @graph.left_from(index)
-
-    day = @offer(index)
-    if day > best_day { (best, best_day) = (index, day) }
-    index = @graph.next_in(index)
-  }
-
-  best
+  offered = offer(@graph, link)
+  if offered >= day { @consider(link, offered) } else { @offers.push(link, offered) }
 }
 
 // Passes on the day of the node that was settled first.
@@ -390,9 +364,11 @@ inline fn Dates.make_offer(edit self, index: LinkIndex, day: Day) {
   claim never panics except [shifted]
   claim terminates
   claim @can_spread() and @has_risen_from(old self) and @rise_left() <= (old self).rise_left()
-  claim @is_handled(index) and every link: LinkIndex { @stays_handled(old self, link) }
+  claim @is_handled(index) and @is_listed(index)
+  claim every link: LinkIndex { @stays_handled(old self, link) }
   claim @graph.day(@graph.source(index)) == day
 
+  @shortlists.note(@graph, index)
   link = @graph.link(index)
   if link.expiry >= day {
     // No waiting offer can beat this one, so it skips the heap.

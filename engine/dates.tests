@@ -87,9 +87,38 @@ test "a link back from a node's own chain is never a spare" {
   expect dates.advance(2).size == length + 1
 }
 
+test "a much shared folder finds a spare among the links back from its own contents" {
+  var dates = Dates.new(1)
+  (folder, cases) = (dates.node(), List.filled_by(5, _ => dates.case()))
+  for case in cases { dates.link(case, folder) }
+  for _ in 0..3 * max_walk { dates.link(dates.hang_chain(folder, 1), folder) }
+  for case in cases[..4] {
+    dates.close_case(case)
+    expect dates.loose == [case]
+  }
+
+  expect dates.chain(folder).map(link => dates.graph.link(link).source) == [cases[4]]
+}
+
+test "a shortlist doesn't grow with the changes, and goes with its node" {
+  var dates = Dates.new(1)
+  (case, form) = (dates.case(), dates.node())
+  crowd = 2 * max_walk
+  for _ in 0..crowd { dates.link(case, form, 10) }
+  for _ in 0..10 * crowd {
+    dates.remove_link(dates.link(case, form))
+    dates.remove_link(dates.link(case, form, 5))
+    expect (dates.shortlists.by_node.get(form)?.listings.size else 0) <= 2 * crowd
+  }
+
+  dates.remove_link(dates.link(case, form))
+  expect dates.shortlists.by_node.has(form)
+  expect dates.advance(11).size == 1 and dates.shortlists.by_node.is_empty()
+}
+
 // No link offers more than its target has, so no chain outlasts a node's day.
 fn Dates.is_respected(self, link: LinkIndex) -> Bool {
-  @offer(link) <= @graph.node(@graph.link(link).target).last_day
+  offer(@graph, link) <= @graph.node(@graph.link(link).target).last_day
 }
 
 // A node has its day from its keeper, and keepers lead to an open case and not round a loop.
@@ -101,7 +130,7 @@ fn Dates.is_rightly_kept(self, index: NodeIndex) -> Bool {
 
   source = @graph.node(@graph.link(node.keeper).source)
   @graph.incoming(index).has(node.keeper)
-    and @offer(node.keeper) == node.last_day
+    and offer(@graph, node.keeper) == node.last_day
     and (source.last_day > node.last_day or source.rank < node.rank)
 }
 

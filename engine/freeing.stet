@@ -109,7 +109,7 @@ inline fn Dates.remove_node(edit self, node: NodeIndex) {
   claim terminates
   claim are_filed(@graph, @links_due) and @links_due.today == old @links_due.today
   claim @graph.nodes.has_removed(old @graph.nodes, node) and @graph.has_only_lost_nodes(old @graph)
-  claim @graph.has_only_lost_links(old @graph)
+  claim @graph.has_only_lost_links(old @graph) and @shortlists.has_only_forgotten(old @shortlists)
   claim every link: LinkIndex {
     @graph.has_link(link) == still_joins(old @graph, @graph, link)
   }
@@ -130,6 +130,7 @@ inline fn Dates.remove_node(edit self, node: NodeIndex) {
     @discard_link(link)
   }
 
+  @shortlists.forget(node)
   @graph.remove_node(node)
 }
 

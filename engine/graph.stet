@@ -66,6 +66,14 @@ pub inline fn Graph.link(self, index: LinkIndex) -> read Link {
   @links.at(index)
 }
 
+// The link may have been removed.
+pub inline fn Graph.leads_to(self, link: LinkIndex, node: NodeIndex) -> Bool {
+  claim never panics
+  claim result == @enters(link, node)
+
+  @links.is_in_use(link) and @links.at(link).target == node
+}
+
 pub inline fn Graph.set_node(edit self, index: NodeIndex, day: Day, keeper: LinkIndex, rank: Int) {
   proved require @has_node(index)
   claim never panics

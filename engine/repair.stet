@@ -9,11 +9,9 @@
 // behind it is visited at all.
 part of dates
 
-// `next_in` is the incoming link after the lost keeper, if there is one.
-fn Dates.repair(edit self, first: NodeIndex, next_in: LinkIndex) {
+fn Dates.repair(edit self, first: NodeIndex) {
   proved require @graph.day(first) > unreached and is_ranked_except(@graph, first)
-  proved require next_in == no_link or @graph.enters(next_in, first)
-  proved require every link: LinkIndex { is_respected(@graph, link) }
+  proved require (every link: LinkIndex { is_respected(@graph, link) }) and @lists_offers()
   proved require every node: NodeIndex { node == first or not is_stranded(@graph, node) }
   proved require (every node: NodeIndex { @is_filed(node) }) and @links_are_filed() and @is_idle()
   claim never panics except [shifted]
@@ -27,7 +25,7 @@ fn Dates.repair(edit self, first: NodeIndex, next_in: LinkIndex) {
   @loose.clear()
   @climb_allowance = max_climb
   spec cleared = self
-  @replace_keeper(first, next_in)
+  @replace_keeper(first)
   proof falling_keeps_the_rest(cleared, self, day, 0)
 
   spec begun = @graph
@@ -82,9 +80,8 @@ inline fn Dates.repair_day(edit self, day: Day, start: Int) -> (Day, Int) {
 }
 
 // Gives a node a spare link as its keeper, or else makes it loose.
-fn Dates.replace_keeper(edit self, node: NodeIndex, next_in: LinkIndex) {
+fn Dates.replace_keeper(edit self, node: NodeIndex) {
   proved require @graph.day(node) > unreached and is_ranked_except(@graph, node)
-  proved require next_in == no_link or @graph.enters(next_in, node)
   claim never panics except [shifted]
   claim terminates
   claim is_ranked(@graph) and not is_stranded(@graph, node)
@@ -93,7 +90,7 @@ fn Dates.replace_keeper(edit self, node: NodeIndex, next_in: LinkIndex) {
     is_open(@graph, each) == (each != node and is_open(old @graph, each))
   }
 
-  spare = @find_spare(node, next_in)
+  spare = @find_spare(node)
   day = if spare == no_link { unreached } else { @graph.node(node).last_day }
   @graph.set_node(node, day, spare, @graph.node(node).rank)
   if spare == no_link {
@@ -174,7 +171,7 @@ inline fn Dates.check_link(edit self, index: LinkIndex, old_day: Day) {
   if link.expiry < old_day {
     @doubts.push(index, link.expiry)
   } else {
-    @replace_keeper(link.target, @graph.next_in(index))
+    @replace_keeper(link.target)
   }
 }
 
@@ -205,18 +202,20 @@ inline fn Dates.resolve_doubt(edit self, day: Day) {
   node = @graph.link(keeper).target
 
   // A node in doubt always has the same keeper, but that's far simpler to test than to prove.
-  if @offer(keeper) < day and @graph.node(node).keeper == keeper {
-    @replace_keeper(node, @graph.next_in(keeper))
-  }
+  if offer(@graph, keeper) < day and @graph.node(node).keeper == keeper { @replace_keeper(node) }
 }
 
 // Only a node's best offer is queued. If that's lost while it waits, `spread` finds the next best.
 inline fn Dates.queue_offers_to_loose(edit self, start: Int) {
   proved require 0 <= start <= @loose.size and @has_real_offers()
   proved require @has_queued(start) and @has_filed_the_rest()
+  proved require @settled.size == 0 and @lists_offers()
   claim never panics
   claim terminates
-  claim @has_real_offers() and @has_queued(@loose.size) and @has_filed_the_rest()
+  claim @has_real_offers()
+    and @has_queued(@loose.size)
+    and @has_filed_the_rest()
+    and @lists_offers()
 
   for at in start..@loose.size {
     invariant every link: LinkIndex { @is_handled(link) or @loose_at(@graph.target(link)) > at }
@@ -228,15 +227,16 @@ inline fn Dates.queue_offers_to_loose(edit self, start: Int) {
 
 fn Dates.queue_best_offer(edit self, node: NodeIndex) {
   proved require @graph.has_node(node) and @has_real_offers()
+  proved require @settled.size == 0 and @lists_offers()
   claim never panics
   claim terminates
-  claim @has_real_offers()
+  claim @has_real_offers() and @lists_offers()
   claim every link: LinkIndex {
     if (old self).is_handled(link) or @graph.enters(link, node) { @is_handled(link) }
   }
 
   best = @best_link_to(node)
-  if best != no_link { @offers.push(best, @offer(best)) }
+  if best != no_link { @offers.push(best, offer(@graph, best)) }
 }
 
 // A loose node that got no day back is due today.

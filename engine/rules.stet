@@ -9,6 +9,7 @@ pub spec fn Dates.is_valid(self) -> Bool {
     and is_ranked(@graph)
     and (every node: NodeIndex { @is_filed(node) })
     and @links_are_filed()
+    and @lists_offers()
     and @is_idle()
 }
 

@@ -79,6 +79,13 @@ pub fn Slots.remove(edit self, index: Index<T>) {
 
 pub fn Slots.at(self, index: Index<T>) -> edit T { @slots[u32(index)].value }
 
+pub fn Slots.is_in_use(self, index: Index<T>) -> Bool {
+  claim never panics
+  claim result == @has(index)
+
+  @slots.get(u32(index)) is some(slot) and slot.generation % 2 == 1
+}
+
 // Starts loading a slot into the cache. The index may be out of range.
 pub fn Slots.prefetch(self, index: Index<T>) { @slots.prefetch(Int(index)) }
 

@@ -12,40 +12,41 @@ const max_climb = 16
 
 type Steps = Int where 0 <= it <= max_climb
 
-// Returns no_link if there's none. The search goes round from where the old keeper was, so a much
-// shared node that loses one keeper after another doesn't pass the same useless links each time.
-fn Dates.find_spare(edit self, node: NodeIndex, next_in: LinkIndex) -> LinkIndex {
+// Returns no_link if it finds none. Of a much shared node's links, it tries only the newest, and
+// the one at the top of the shortlist.
+fn Dates.find_spare(edit self, node: NodeIndex) -> LinkIndex {
   proved require @graph.day(node) > unreached and is_ranked_except(@graph, node)
-  proved require next_in == no_link or @graph.enters(next_in, node)
   claim never panics except [shifted]
   claim terminates
   claim differs_only_in_ranks(@graph, old @graph) and is_ranked_except(@graph, node)
-  claim if result != no_link {
-    @graph.enters(result, node)
-      and offer_of(@graph, result) == @graph.day(node)
-      and is_ahead(@graph, @graph.source(result), node)
-  }
+  claim if (old self).lists_offers() { @lists_offers() }
+  claim result == no_link or is_spare(@graph, result, node)
 
-  day = @graph.node(node).last_day
-  first = @graph.first_in(node)
-  if first == no_link { return no_link }
+  var index = @graph.first_in(node)
+  for _ in 0..max_walk {
+    invariant index == no_link or @graph.enters(index, node)
 
-  start = if next_in == no_link { first } else { next_in }
-  var index = start
-  loop {
-    invariant @graph.enters(index, node)
-    invariant @graph.is_to_come(start, index) or @graph.is_to_come(index, start)
-    decreases (Int(@graph.is_to_come(start, index)), @graph.left_from(index))
-
-    (link, next) = (@graph.link(index), @graph.next_in(index))
+    if index == no_link { return no_link }
+    next = @graph.next_in(index)
     @graph.links.prefetch(next)
-    if link.expiry >= day and @offer(index) == day and @rank_ahead(link.source, node) {
-      return index
-    }
-
-    index = if next == no_link { first } else { next }
-    if index == start { return no_link }
+    if @try_as_spare(index, node) { return index }
+    index = next
   }
+
+  best = @shortlists.best(@graph, node)
+  if best != no_link and @try_as_spare(best, node) { best } else { no_link }
+}
+
+inline fn Dates.try_as_spare(edit self, index: LinkIndex, node: NodeIndex) -> Bool {
+  proved require @graph.enters(index, node)
+  proved require @graph.day(node) > unreached and is_ranked_except(@graph, node)
+  claim never panics except [shifted]
+  claim terminates
+  claim differs_only_in_ranks(@graph, old @graph) and is_ranked_except(@graph, node)
+  claim if result { is_spare(@graph, index, node) }
+
+  (link, day) = (@graph.link(index), @graph.node(node).last_day)
+  link.expiry >= day and offer(@graph, index) == day and @rank_ahead(link.source, node)
 }
 
 // Tries to show that `source` isn't behind `node`. If its rank is too high for that, this climbs

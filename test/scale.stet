@@ -20,8 +20,9 @@ fn check(holds: Bool, rule: Str) {
 }
 
 // How a store is grown. Links reach at most `span` places, so a small span makes long chains, and
-// last at most `longest` days, so a small one makes ties.
-data Shape { size: Int, span: Int, longest: Int }
+// last at most `longest` days, so a small one makes ties. If there are `shared` objects, half of
+// the links lead to those.
+data Shape { size: Int, span: Int, longest: Int, shared: Int = 0 }
 
 type Link { id: LinkId, source: Int, target: Int, expiry: Int }
 
@@ -48,7 +49,12 @@ fn Run.change(edit self) {
     @cases.push_unique(place)
   } else if @links.size < 3 * size {
     source = @rng.below(size)
-    target = (source + @rng.between(-@shape.span, @shape.span)).floor_mod(size)
+    target = if @shape.shared > 0 and @rng.chance(0.5) {
+      @rng.below(@shape.shared)
+    } else {
+      (source + @rng.between(-@shape.span, @shape.span)).floor_mod(size)
+    }
+
     expiry = @random_expiry()
     id = @store.link(@objects[source], @objects[target], expiry_of(expiry))
     @links.push(Link { id, source, target, expiry })
@@ -151,6 +157,7 @@ fn main() {
     run(Shape { size: 30, span: 15, longest }, 30_000, 1)
     run(Shape { size: 300, span: 4, longest }, 5000, 4)
     run(Shape { size: 300, span: 150, longest }, 5000, 4)
+    run(Shape { size: 60, span: 30, longest, shared: 2 }, 20_000, 1)
   }
 
   run(Shape { size: 1_000_000, span: 500_000, longest: 3650 }, 1, 200_000)

@@ -227,3 +227,18 @@ test "a long run leaves the dates that tracing finds" {
   size = each(5, 20)
   for _ in 0..400 { pair.take_step(pair.random_step(edit rng, size)) }
 }
+
+// The engine doesn't walk the links to an object that has dozens. Here each has about forty, with
+// dates that seldom tie.
+test "a long run among much shared objects leaves the dates that tracing finds" {
+  var rng = random.new(each(0..10)), pair = Pair.with_objects(4)
+  for _ in 0..300 {
+    while pair.model.links.size < 150 and pair.model.objects.size == 4 {
+      objects = pair.model.objects.keys()
+      (source, target) = (objects[rng.below(4)], objects[rng.below(4)])
+      pair.link(Link { source, target, expiry: pair.model.today + rng.below(1000) })
+    }
+
+    pair.take_step(pair.random_step(edit rng, 4))
+  }
+}

@@ -8,6 +8,7 @@ spec fn Dates.has_removed(self, before: Dates, due: [u32], left: Day, expired: [
     and @links_due.today == before.links_due.today
     and @graph.has_only_lost_nodes(before.graph)
     and @graph.has_only_lost_links(before.graph)
+    and @shortlists.has_only_forgotten(before.shortlists)
     and @graph.nodes.count() == before.graph.nodes.count() - expired.size
     and (every link: LinkIndex {
       @graph.has_link(link) == still_joins(before.graph, @graph, link)

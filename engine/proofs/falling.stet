@@ -21,6 +21,12 @@ spec fn is_ahead(graph: Graph, source: NodeIndex, node: NodeIndex) -> Bool {
   graph.day(source) != graph.day(node) or graph.rank(source) < graph.rank(node)
 }
 
+spec fn is_spare(graph: Graph, link: LinkIndex, node: NodeIndex) -> Bool {
+  graph.enters(link, node)
+    and offer_of(graph, link) == graph.day(node)
+    and is_ahead(graph, graph.source(link), node)
+}
+
 // Whether these are `source` and its ancestors, as far as they're ranked too high to keep `node`.
 spec fn is_climb(graph: Graph, source: NodeIndex, node: NodeIndex, path: [NodeIndex]) -> Bool {
   (path.size == 0 or path[0] == source)
@@ -51,6 +57,7 @@ spec fn Dates.is_overlooked(self, node: NodeIndex) -> Bool {
 // `last`, and only their children are newly stranded.
 spec fn Dates.has_fallen_from(self, before: Dates, last: Day) -> Bool {
   @graph.has_shape_of(before.graph)
+    and (@lists_offers() or not before.lists_offers())
     and @loose.size >= before.loose.size
     and @graph.total_days() + @loose.size <= before.graph.total_days() + before.loose.size
     and (every node: NodeIndex {
@@ -128,6 +135,7 @@ spec fn Dates.is_repairing(self, day: Day, done: Int) -> Bool {
     and @has_real_doubts()
     and @has_doubts_only_before(day)
     and @has_real_offers()
+    and @lists_offers()
     and @offers.has_none_after(day)
     and @settled.size == 0
     and @has_checked(done)

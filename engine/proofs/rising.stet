@@ -18,18 +18,12 @@ spec fn Dates.awaits(self, node: NodeIndex, day: Day) -> Bool {
   }
 }
 
-// Whether no link offers a node more than this one does. no_link stands for an offer of nothing.
-spec fn is_best_link(graph: Graph, best: LinkIndex, node: NodeIndex) -> Bool {
-  day = if best == no_link { unreached } else { offer_of(graph, best) }
-  (best == no_link or (graph.enters(best, node) and day > unreached)) and every link: LinkIndex {
-    if graph.enters(link, node) { offer_of(graph, link) <= day }
-  }
-}
-
-// Whether this link is handled, unless it wasn't before and its offer hasn't changed.
+// Whether this link is handled, unless it wasn't before and its offer hasn't changed, and is still
+// listed if it was.
 spec fn Dates.stays_handled(self, before: Dates, link: LinkIndex) -> Bool {
-  @is_handled(link)
-    or (not before.is_handled(link) and offer_of(@graph, link) == offer_of(before.graph, link))
+  (@is_listed(link) or not before.is_listed(link))
+    and (@is_handled(link)
+      or (not before.is_handled(link) and offer_of(@graph, link) == offer_of(before.graph, link)))
 }
 
 spec fn Dates.is_settled(self, node: NodeIndex) -> Bool { @settled.items().has(node) }
