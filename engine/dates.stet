@@ -321,7 +321,7 @@ inline fn Dates.take_best_offer(edit self) {
   if link == no_link { return }
 
   offered = offer(@graph, link)
-  if offered >= day { @consider(link, offered) } else { @offers.push(link, offered) }
+  if offered >= day { @consider(link, offered) } else { @queue_offer(link, offered) }
 }
 
 // Passes on the day of the node that was settled first.
@@ -374,8 +374,25 @@ inline fn Dates.make_offer(edit self, index: LinkIndex, day: Day) {
     // No waiting offer can beat this one, so it skips the heap.
     @consider(index, day)
   } else if link.expiry > @graph.node(link.target).last_day {
-    @offers.push(index, link.expiry)
+    @queue_offer(index, link.expiry)
   }
+}
+
+inline fn Dates.queue_offer(edit self, link: LinkIndex, day: Day) {
+  proved require @graph.has_link(link) and day > unreached and @has_real_offers()
+  claim never panics
+  claim terminates
+  claim @has_real_offers() and @offers.total_days() == (old @offers).total_days() + Int(day)
+  claim every node: NodeIndex {
+    every until: Day {
+      if (old self).awaits(node, until) or (node == @graph.target(link) and until <= day) {
+        @awaits(node, until)
+      }
+    }
+  }
+
+  @offers.push(link, day)
+  prove @offers.has(link, day)
 }
 
 // A rank moves by a few at a time, so it would take centuries of changes for one to overflow. This

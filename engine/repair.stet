@@ -236,7 +236,7 @@ fn Dates.queue_best_offer(edit self, node: NodeIndex) {
   }
 
   best = @best_link_to(node)
-  if best != no_link { @offers.push(best, offer(@graph, best)) }
+  if best != no_link { @queue_offer(best, offer(@graph, best)) }
 }
 
 // A loose node that got no day back is due today.

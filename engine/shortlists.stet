@@ -151,6 +151,12 @@ fn Shortlist.best(edit self, graph: Graph, node: NodeIndex) -> LinkIndex {
   }
 
   while @listings.peek() is some(Listing { link, day, .. }) {
+    invariant every each: LinkIndex {
+      if graph.enters(each, node) and (old self).has(each, offer_of(graph, each)) {
+        @has(each, offer_of(graph, each))
+      }
+    }
+
     decreases @listings.size
 
     // The link may be gone, and another may have its slot.
