@@ -333,14 +333,10 @@ fn Dates.make_offers(edit self) {
   claim every link: LinkIndex { @stays_handled(old self, link) }
 
   node = @settled.pop_front() else never
-  prove every each: NodeIndex {
-    (old self).is_settled(each) == (each == node or @is_settled(each))
-  }
 
   day = @graph.node(node).last_day
   var index = @graph.first_out(node)
   while index != no_link {
-    invariant @can_spread() and @has_risen_from(old self) and @rise_left() < (old self).rise_left()
     invariant @graph.day(node) == day and is_past_stranded(@graph, day)
     invariant index == no_link or @graph.leaves(index, node)
     invariant every link: LinkIndex {

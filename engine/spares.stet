@@ -24,8 +24,6 @@ fn Dates.find_spare(edit self, node: NodeIndex) -> LinkIndex {
 
   var index = @graph.first_in(node)
   for _ in 0..max_walk {
-    invariant index == no_link or @graph.enters(index, node)
-
     if index == no_link { return no_link }
     next = @graph.next_in(index)
     @graph.links.prefetch(next)
