@@ -16,9 +16,10 @@ const most_slowdown = 20
 // There are few days, so that chains often tie. The last one stands for "indefinitely".
 const last = 6
 
+fn after(days: Int) -> Date { today.plus_days(days) else panic("tests stay near today") }
+
 fn expiry_of(day: Int) -> Expiry {
-  if day == last { return :indefinite }
-  :through(today.plus_days(day) else panic("tests stay near today"))
+  if day == last { :indefinite } else { :through(after(day)) }
 }
 
 type Office {
@@ -77,6 +78,12 @@ fn Office.change(edit self) {
   }
 }
 
+fn Office.wind_up(edit self) {
+  kept = @busy.filter(id => @store.last_day(id) == :indefinite)
+  _ = @store.advance(after(last))
+  if @busy.filter(id => @store.has(id)) != kept { panic("only what's kept indefinitely is left") }
+}
+
 // Returns the time of the quickest round, in microseconds.
 fn quickest_round(seed: Int, crowd: Int) -> Int {
   var office = Office.new(seed, crowd), quickest = Int.max_value()
@@ -86,6 +93,7 @@ fn quickest_round(seed: Int, crowd: Int) -> Int {
     quickest = min(quickest, (Clock.monotonic() - began).micros())
   }
 
+  office.wind_up()
   quickest
 }
 

@@ -37,6 +37,8 @@ fn quickest_round(earlier_cases: Int) -> Int {
   }
 
   if store.last_day(form) != :through(after(2555)) { panic("the archive keeps the form") }
+  _ = store.advance(after(2556))
+  if store.size != 1 { panic("everything else goes when the archive lets go") }
   quickest
 }
 
