@@ -257,6 +257,8 @@ pub fn Collector.due_before(self, date: Date) -> List<ObjectId> {
     if @is_due_before(id, date) { result.has(id) }
   }
 
+  claim @lists_earliest_first(result)
+
   @dates.nodes_due.due_before(days.from_date(date)).map(item => @object_id(NodeIndex(item)))
 }
 
@@ -333,6 +335,7 @@ pub fn Collector.links_from(self, id: ObjectId) -> List<Link> {
   claim never panics
   claim terminates
   claim every link in result { @get_link(link.id) == link and link.source == id }
+  claim result.all_distinct(link => link.id)
   claim every other: LinkId {
     if @get_link(other) is some(link) and link.source == id { result.has(link) }
   }
@@ -346,6 +349,7 @@ pub fn Collector.links_to(self, id: ObjectId) -> List<Link> {
   claim never panics
   claim terminates
   claim every link in result { @get_link(link.id) == link and link.target == id }
+  claim result.all_distinct(link => link.id)
   claim every other: LinkId {
     if @get_link(other) is some(link) and link.target == id { result.has(link) }
   }

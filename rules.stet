@@ -94,6 +94,18 @@ pub spec fn Collector.is_due_before(self, id: ObjectId, date: Date) -> Bool {
   @last_day(id) is some(last) and not last.lasts(:through(date))
 }
 
+// Whether these objects are all different, and in the order of their last days.
+pub spec fn Collector.lists_earliest_first(self, ids: [ObjectId]) -> Bool {
+  every j in 0..ids.size {
+    every i in 0..j {
+      ids[i] != ids[j]
+        and @last_day(ids[i]) is some(earlier)
+        and @last_day(ids[j]) is some(later)
+        and later.lasts(earlier)
+    }
+  }
+}
+
 // Whether just the objects that were due before a date have gone, and just the links that lapsed
 // before it or lost an end.
 pub spec fn Collector.has_kept_through(self, before: Collector<T>, date: Date) -> Bool {

@@ -297,6 +297,7 @@ pub fn Graph.outgoing(self, node: NodeIndex) -> List<LinkIndex> {
   claim never panics
   claim terminates
   claim every link in result { @leaves(link, node) }
+  claim result.all_distinct(link => link)
   claim every link: LinkIndex {
     if @leaves(link, node) { result.has(link) }
   }
@@ -304,6 +305,7 @@ pub fn Graph.outgoing(self, node: NodeIndex) -> List<LinkIndex> {
   var found = List<LinkIndex>(), at = @first_out(node)
   while at != no_link {
     invariant at == no_link or @leaves(at, node)
+    invariant every link in found { @left_from(link) > @left_from(at) }
     invariant every link: LinkIndex {
       if @leaves(link, node) { found.has(link) or @is_to_come(at, link) }
     }
@@ -323,6 +325,7 @@ pub fn Graph.incoming(self, node: NodeIndex) -> List<LinkIndex> {
   claim never panics
   claim terminates
   claim every link in result { @enters(link, node) }
+  claim result.all_distinct(link => link)
   claim every link: LinkIndex {
     if @enters(link, node) { result.has(link) }
   }
@@ -330,6 +333,7 @@ pub fn Graph.incoming(self, node: NodeIndex) -> List<LinkIndex> {
   var found = List<LinkIndex>(), at = @first_in(node)
   while at != no_link {
     invariant at == no_link or @enters(at, node)
+    invariant every link in found { @left_from(link) > @left_from(at) }
     invariant every link: LinkIndex {
       if @enters(link, node) { found.has(link) or @is_to_come(at, link) }
     }
