@@ -91,15 +91,18 @@ fn one_large_folder() {
   for n in 0..size { store.link(folder, store.add(n), :indefinite) }
   timed("extend its link", size, "a date", () => store.extend(hold, :indefinite))
 
-  timed("move it a level deeper, which changes no date", 10, "each", () => {
-    var parent = case
-    for n in 0..10 {
-      shelf = store.add(n)
-      store.link(parent, shelf, :indefinite)
-      store.unlink(replace(edit hold, store.link(shelf, folder, :indefinite)))
-      parent = shelf
-    }
-  })
+  // From the 16th level on, a move takes a repair.
+  var parent = case
+  for name in ["move it a level deeper, which changes no date", "the same, from 16 levels down"] {
+    timed(name, 15, "each", () => {
+      for n in 0..15 {
+        shelf = store.add(n)
+        store.link(parent, shelf, :indefinite)
+        store.unlink(replace(edit hold, store.link(shelf, folder, :indefinite)))
+        parent = shelf
+      }
+    })
+  }
 
   store.link(case, folder, :through(after(5)))
   timed("fall back on a shorter link", size, "a date", () => store.unlink(hold))
@@ -126,8 +129,7 @@ fn one_long_chain() {
   })
 }
 
-// The worst case for removing a link: every other link to the form is looked at, and none is as
-// good.
+// No other link is as good as the one that's removed. The first removal makes the form's shortlist.
 fn one_shared_form() {
   Console.print("One form with a million dated links to it")
   var store = Collector<Int>.new(start)
@@ -137,8 +139,12 @@ fn one_shared_form() {
   }
 
   case = store.add_case(0)
-  timed("add and remove a link that outlasts the rest", 10, "each", () => {
-    for _ in 0..10 { store.unlink(store.link(case, form, :indefinite)) }
+  timed("add and remove a link that outlasts the rest", 1, "once", () => {
+    store.unlink(store.link(case, form, :indefinite))
+  })
+
+  timed("do that again and again", 3 * size, "each", () => {
+    for _ in 0..3 * size { store.unlink(store.link(case, form, :indefinite)) }
   })
 }
 
