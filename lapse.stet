@@ -49,6 +49,8 @@ pub data Freed<T: Owned> { id: ObjectId, value: T, last_day: Date }
 
 // Holds objects of type T, and the links between them.
 pub type Collector<T: Owned> {
+  // The number that it was made with. A copy keeps it.
+  pub readonly store_number: u32,
   dates: Dates,
   // Each object's value, at its node's index.
   values: List<T?> = [],
@@ -58,17 +60,19 @@ pub type Collector<T: Owned> {
   claim @dates.is_valid()
   claim @values.size == @dates.graph.nodes.extent() and @size == @dates.graph.nodes.count()
   claim every at, value in @values { (value is not none) == @dates.graph.has_node(NodeIndex(at)) }
+  claim every pub method except [get] { @store_number == old @store_number }
   claim every pub method except [get] { @remembers_ids_of(old self) }
 
-// The collector never reads a clock, so its caller says what day it is.
-pub fn Collector.new(today: Date) -> Collector<T> {
+// The collector never reads a clock, so its caller says what day it is. Give each store its own
+// number, since two that have the same one can't be told apart.
+pub fn Collector.new(today: Date, store_number: u32) -> Collector<T> {
   claim never panics
   claim terminates
-  claim result.today() == today and result.size == 0
+  claim result.today() == today and result.store_number == store_number and result.size == 0
   claim every id: ObjectId { not result.has(id) }
   claim every id: LinkId { result.get_link(id) is none }
 
-  Collector { dates: Dates.new(days.from_date(today)) }
+  Collector { store_number, dates: Dates.new(days.from_date(today)) }
 }
 
 pub fn Collector.today(self) -> Date {

@@ -2,7 +2,7 @@ fn january(day: Int) -> Date { Date.of(2027, 1, day) else panic("January has tha
 
 fn through(day: Int) -> Expiry { :through(january(day)) }
 
-fn new_store() -> Collector<Text> { Collector.new(january(8)) }
+fn new_store() -> Collector<Text> { Collector.new(january(8), store_number: 1) }
 
 test "an object's last day comes from the chain whose earliest expiry is latest" {
   var store = new_store()
@@ -141,7 +141,7 @@ test "the calendar can't go back" {
 test "the calendar runs from the first date to the last" {
   first = Date { year: 0, month: 1, day: 1 }
   last = Date { year: 9999, month: 12, day: 31 }
-  var store = Collector<Text>.new(first)
+  var store = Collector<Text>.new(first, store_number: 1)
   audit = store.add_case("audit")
   deed = store.add("deed")
   store.link(audit, deed, :through(last))
@@ -153,7 +153,7 @@ test "the calendar runs from the first date to the last" {
 unique type Original { number: Int }
 
 test "a value that can't be copied is handed back when it's freed" {
-  var store = Collector<Original>.new(january(8))
+  var store = Collector<Original>.new(january(8), store_number: 1)
   _ = store.add(Original { number: 7 })
   expect store.free_before(9).map(original => original.number) == [7]
 }

@@ -48,7 +48,7 @@ pub fn get_changes_only_its_value(
   claim result == (old store).has(id) and store.get(id) == if result { some(text) } else { none }
   claim every other: ObjectId { other == id or store.has_same_object(old store, other) }
   claim store.has_links_of(old store) and store.has_cases_of(old store)
-  claim store.remembers_ids_of(old store)
+  claim store.store_number == old store.store_number and store.remembers_ids_of(old store)
 
   edit value = store.get(id) else return false
   value = text

@@ -28,7 +28,7 @@ fn timed<E>(name: Str, count: Int, unit: Str, work: fn() fails E) fails E {
 // Links join random objects, so there are loops everywhere and nearly every step misses the cache.
 fn tangle() {
   Console.print("A random tangle, with 1,000 cases and three links for each object")
-  var rng = random.new(1), store = Collector<Int>.new(start)
+  var rng = random.new(1), store = Collector<Int>.new(start, store_number: 1)
   var objects = List<ObjectId>(), links = List<LinkId>()
   timed("add objects", size, "each", () => {
     for n in 0..size {
@@ -64,7 +64,9 @@ fn tangle() {
 // Each case has a folder of eight attachments, and they all refer to one form.
 fn office() {
   Console.print("An office, with 100,000 cases that share a form")
-  var rng = random.new(2), store = Collector<Int>.new(start), cases = List<ObjectId>()
+  var rng = random.new(2)
+  var store = Collector<Int>.new(start, store_number: 1)
+  var cases = List<ObjectId>()
   form = store.add(0)
   timed("add objects and their links", size, "an object", () => {
     for n in 0..size / 10 {
@@ -85,7 +87,7 @@ fn office() {
 
 fn one_large_folder() {
   Console.print("One folder that holds everything")
-  var store = Collector<Int>.new(start)
+  var store = Collector<Int>.new(start, store_number: 1)
   (case, folder) = (store.add_case(0), store.add(0))
   var hold = store.link(case, folder, :through(after(1)))
   for n in 0..size { store.link(folder, store.add(n), :indefinite) }
@@ -110,7 +112,7 @@ fn one_large_folder() {
 
 fn one_long_chain() {
   Console.print("One chain through everything")
-  var store = Collector<Int>.new(start), links = List<LinkId>()
+  var store = Collector<Int>.new(start, store_number: 1), links = List<LinkId>()
   var objects: List<ObjectId> = [store.add_case(0)]
   for n in 0..size {
     objects.push(store.add(n))
@@ -132,7 +134,7 @@ fn one_long_chain() {
 // No other link is as good as the one that's removed. The first removal makes the form's shortlist.
 fn one_shared_form() {
   Console.print("One form with a million dated links to it")
-  var store = Collector<Int>.new(start)
+  var store = Collector<Int>.new(start, store_number: 1)
   form = store.add(0)
   for n in 0..size {
     store.link(store.add_case(n), form, :through(after(n % ten_years)))

@@ -26,7 +26,7 @@ fn advance(edit store: Collector<Text>, to: Date) {
 }
 
 fn main() {
-  var store = Collector<Text>.new(date("2027-01-08"))
+  var store = Collector<Text>.new(date("2027-01-08"), store_number: 1)
   audit = store.add_case("audit")
   tax_return = store.add("tax return")
   receipt = store.add("receipt")

@@ -24,7 +24,7 @@ fn expiry_of(day: Int) -> Expiry {
 
 type Office {
   rng: random.Rng,
-  store: Collector<Int> = Collector.new(today),
+  store: Collector<Int> = Collector.new(today, store_number: 1),
   busy: List<ObjectId> = [],
   links: List<LinkId> = [],
 }

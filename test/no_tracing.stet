@@ -19,7 +19,7 @@ fn after(days: Int) -> Date {
 // link lapses that frees nothing. Both touch the folder that holds the bystanders, and the form
 // that they all refer to.
 fn quickest_round(bystanders: Int) -> Int {
-  var store = Collector<Int>.new(first_day)
+  var store = Collector<Int>.new(first_day, store_number: 1)
   (case, folder, form) = (store.add_case(0), store.add(0), store.add(0))
   store.link(case, folder, :indefinite)
   days = rounds * days_per_round

@@ -30,7 +30,7 @@ type Link { id: LinkId, source: Int, target: Int, expiry: Int }
 type Run {
   shape: Shape,
   rng: random.Rng,
-  store: Collector<Int> = Collector.new(first_day),
+  store: Collector<Int> = Collector.new(first_day, store_number: 1),
   today: Int = 0,
   objects: List<ObjectId> = [],
   cases: List<Int> = [],

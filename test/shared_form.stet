@@ -15,7 +15,7 @@ fn after(days: Int) -> Date { today.plus_days(days) else panic("tests stay near 
 
 // Returns the time of the quickest round, in microseconds.
 fn quickest_round(earlier_cases: Int) -> Int {
-  var store = Collector<Int>.new(today)
+  var store = Collector<Int>.new(today, store_number: 1)
   (archive, form) = (store.add_case(0), store.add(0))
   for n in 0..earlier_cases {
     case = store.add(n)

@@ -30,7 +30,7 @@ type Step =
 
 // An object's value is its number.
 type Pair {
-  real: Collector<Int> = Collector.new(first_day),
+  real: Collector<Int> = Collector.new(first_day, store_number: 1),
   model: Model = Model {},
   objects: List<ObjectId> = [],
   links: List<LinkId> = [],
