@@ -23,7 +23,7 @@ pub ObjectId is Equal
 pub LinkId is Equal
 
 // Why a call was refused. A call that's refused changes nothing.
-pub type Refusal = no_such_object | no_such_link | in_the_past | would_shorten | full
+pub type Refusal = no_such_object | no_such_link | in_the_past | would_shorten | full | other_store
 
 Refusal is Shown {
   fn text(self) -> Text {
@@ -33,6 +33,7 @@ Refusal is Shown {
       :in_the_past => "the date is before the collector's today"
       :would_shorten => "the link already lasts longer than that"
       :full => "a collector holds at most {slots.capacity} objects, and as many links"
+      :other_store => "the id belongs to another store"
     }
   }
 }

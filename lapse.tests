@@ -130,6 +130,7 @@ test "a refusal says why" {
   expect "{Refusal.in_the_past}" == "the date is before the collector's today"
   expect "{Refusal.would_shorten}" == "the link already lasts longer than that"
   expect "{Refusal.full}" == "a collector holds at most 4294967295 objects, and as many links"
+  expect "{Refusal.other_store}" == "the id belongs to another store"
 }
 
 test "the calendar can't go back" {

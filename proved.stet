@@ -1,4 +1,5 @@
-// Laws about many calls in a row. This file is only here for its proofs, so users can't import it.
+// Laws about many calls in a row, and about two stores. This file is only here for its proofs, so
+// users can't import it.
 import time { Date }
 import ./lapse { Collector, Expiry, LinkId, ObjectId, Refusal }
 
@@ -53,6 +54,51 @@ pub fn get_changes_only_its_value(
   edit value = store.get(id) else return false
   value = text
   true
+}
+
+// A call that's given an id from a store with another number is refused for that reason, whatever
+// else is wrong with it, and changes nothing.
+pub fn another_stores_id_changes_nothing(
+  edit store: Collector<Text>,
+  other: Collector<Text>,
+  call: Call,
+) fails Refusal {
+  proved require store.store_number != other.store_number and call.has_id_from(other)
+  claim fails :other_store
+  claim identical(store, old store)
+
+  make(edit store, call)
+}
+
+// Nor does such an id find anything, or equal one of the store's own.
+pub proof fn another_stores_id_finds_no_object(
+  store: Collector<Text>,
+  other: Collector<Text>,
+  id: ObjectId,
+) {
+  require store.store_number != other.store_number, other.has_issued(id)
+  claim not store.has(id) and not store.is_open_case(id) and not store.has_issued(id)
+  claim store.get(id) is none and store.last_day(id) is none and store.chain(id) is none
+  claim store.links_from(id).is_empty() and store.links_to(id).is_empty()
+}
+
+pub proof fn another_stores_id_finds_no_link(
+  store: Collector<Text>,
+  other: Collector<Text>,
+  id: LinkId,
+) {
+  require store.store_number != other.store_number, other.has_issued_link(id)
+  claim store.get_link(id) is none and not store.has_issued_link(id)
+}
+
+// Whether a store gave out any of the ids in a call. What they stood for may have gone since.
+spec fn Call.has_id_from(self, store: Collector<Text>) -> Bool {
+  match self {
+    :open_case(id) | :close_case(id) => store.has_issued(id)
+    :link(source, target, _) => store.has_issued(source) or store.has_issued(target)
+    :extend(id, _) | :unlink(id) => store.has_issued_link(id)
+    :add(_) | :add_case(_) | :advance(_) => false
+  }
 }
 
 spec fn is_gone_or_same(before: Collector<Text>, after: Collector<Text>, id: LinkId) -> Bool {

@@ -36,8 +36,8 @@ type Pair {
   links: List<LinkId> = [],
 }
 
-fn Pair.with_objects(count: Int) -> Pair {
-  var pair = Pair {}
+fn Pair.with_objects(count: Int, store_number: u32 = 1) -> Pair {
+  var pair = Pair { real: Collector.new(first_day, store_number) }
   for _ in 0..count { pair.add() }
   pair.open_case(0)
   pair
@@ -198,6 +198,51 @@ fn Pair.described(self, number: Int) -> lapse.Link {
 test "any steps leave the dates that tracing finds" (steps: List<Step>) {
   var pair = Pair.with_objects(4)
   for step in steps { pair.take_step(step) }
+}
+
+// Gives every id that another store has had to every call that takes one. The model is told of none
+// of this, since none of it may change anything.
+fn Pair.try_ids_of(edit self, other: Pair, term: Term) {
+  expiry = expiry_of(@day_of(term))
+  for id in other.objects {
+    expect @real.open_case(id) fails :other_store
+    expect @real.close_case(id) fails :other_store
+    for end in @objects + other.objects {
+      expect @real.link(id, end, expiry) fails :other_store
+      expect @real.link(end, id, expiry) fails :other_store
+    }
+
+    if edit @real.get(id) is some(value) { value = -1 }
+    expect not @real.has(id) and not @real.is_open_case(id) and not @objects.has(id)
+    expect @real.get(id) is none and @real.last_day(id) is none and @real.chain(id) is none
+    expect @real.links_from(id).is_empty() and @real.links_to(id).is_empty()
+  }
+
+  for id in other.links {
+    expect @real.extend(id, expiry) fails :other_store
+    expect @real.unlink(id) fails :other_store
+    expect @real.get_link(id) is none and not @links.has(id)
+  }
+
+  @compare()
+}
+
+// A step that both stores take keeps them alike, so that their ids differ as little as they can.
+type Takers = north | south | both
+
+test "no id finds or changes anything in a store with another number" (
+  number: u32,
+  gap: u32,
+  steps: List<(Takers, Step)>,
+  term: Term,
+) {
+  var north = Pair.with_objects(4, number), south = Pair.with_objects(4, number +% max(gap, 1))
+  for (takers, step) in steps {
+    if takers != :south { north.take_step(step) }
+    if takers != :north { south.take_step(step) }
+    north.try_ids_of(south, term)
+    south.try_ids_of(north, term)
+  }
 }
 
 // Generated lists are short, so a long run builds the tangled graphs. It picks only what's still
