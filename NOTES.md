@@ -8,10 +8,6 @@
   nothing refers to yet is treated the same way. Right after an advance, every object has a chain.
 - **Can a link be extended after it has lapsed?** No: it's gone. If both objects are still there,
   add a new link.
-- **Should a collector refuse an id that came from another one?** Today it can't tell, so
-  `close_case` with such an id may close one of its own cases, and the next advance frees what that
-  kept. Refusing would take a tag in every id, which `new` would get from its caller or draw at
-  random. A copy of a collector would still share its tag.
 
 ## Rules that must always hold
 1. Nothing is freed while a complete chain from an open case still reaches it.
@@ -22,6 +18,8 @@
    earliest expiry is the object's last day.
 6. The id of a freed object, or of a link that's gone, never refers to anything else.
 7. A call that's refused changes nothing.
+8. An id from a store with another number never finds or changes anything, whichever call it's given
+   to.
 
 ## Other rules
 - Opening a case that's open, closing one that isn't, extending a link to the expiry that it has, and

@@ -14,15 +14,16 @@ import ./engine/slots
 // Either :through(date), which includes that date, or :indefinite.
 pub type Expiry = days.Expiry
 
-// An id never refers to anything else once its object or link is gone. Nothing ties it to one
-// collector, so use it only with the one that it came from.
-pub type ObjectId { handle: slots.Handle<graph.Node> }
-pub type LinkId { handle: slots.Handle<graph.Link> }
+// An id never refers to anything else once its object or link is gone, or to anything in a store
+// with another number. The engine keeps no ids, so the number takes no room there.
+pub type ObjectId { store_number: u32, handle: slots.Handle<graph.Node> }
+pub type LinkId { store_number: u32, handle: slots.Handle<graph.Link> }
 
 pub ObjectId is Equal
 pub LinkId is Equal
 
-// Why a call was refused. A call that's refused changes nothing.
+// Why a call was refused. A call that's refused changes nothing. If :other_store applies, it's the
+// one that's given.
 pub type Refusal = no_such_object | no_such_link | in_the_past | would_shorten | full | other_store
 
 Refusal is Shown {
@@ -50,7 +51,7 @@ pub data Freed<T: Owned> { id: ObjectId, value: T, last_day: Date }
 
 // Holds objects of type T, and the links between them.
 pub type Collector<T: Owned> {
-  // The number that it was made with. A copy keeps it.
+  // The number that it was made with, which all its ids carry. A copy keeps it.
   pub readonly store_number: u32,
   dates: Dates,
   // Each object's value, at its node's index.
@@ -116,7 +117,14 @@ pub fn Collector.add_case(edit self, take value: T) -> ObjectId fails Refusal {
 pub fn Collector.open_case(edit self, id: ObjectId) fails Refusal {
   claim never panics except [dates.shifted]
   claim terminates
-  claim if (old self).has(id) { succeeds and @is_open_case(id) } else { fails :no_such_object }
+  claim if not @owns(id) {
+    fails :other_store
+  } else if not (old self).has(id) {
+    fails :no_such_object
+  } else {
+    succeeds and @is_open_case(id)
+  }
+
   claim if fails { identical(self, old self) }
   claim @has_objects_of(old self) and @has_links_of(old self) and @has_other_cases_of(old self, id)
 
@@ -128,7 +136,14 @@ pub fn Collector.open_case(edit self, id: ObjectId) fails Refusal {
 pub fn Collector.close_case(edit self, id: ObjectId) fails Refusal {
   claim never panics except [dates.shifted]
   claim terminates
-  claim if (old self).has(id) { succeeds and not @is_open_case(id) } else { fails :no_such_object }
+  claim if not @owns(id) {
+    fails :other_store
+  } else if not (old self).has(id) {
+    fails :no_such_object
+  } else {
+    succeeds and not @is_open_case(id)
+  }
+
   claim if fails { identical(self, old self) }
   claim @has_objects_of(old self) and @has_links_of(old self) and @has_other_cases_of(old self, id)
 
@@ -144,7 +159,9 @@ pub fn Collector.link(
 ) -> ignorable LinkId fails Refusal {
   claim never panics except [dates.shifted]
   claim terminates
-  claim if not ((old self).has(source) and (old self).has(target)) {
+  claim if not (@owns(source) and @owns(target)) {
+    fails :other_store
+  } else if not ((old self).has(source) and (old self).has(target)) {
     fails :no_such_object
   } else if not expiry.lasts(:through((old self).today())) {
     fails :in_the_past
@@ -161,6 +178,8 @@ pub fn Collector.link(
 
   claim @has_objects_of(old self) and @has_cases_of(old self)
 
+  // A target from another store is the reason to give, even if the source has been freed.
+  @check_store(target.store_number)
   link = @dates.add_link(@node(source), @node(target), @day_to_come(expiry)) else fail :full
   @link_id(link)
 }
@@ -170,7 +189,9 @@ pub fn Collector.link(
 pub fn Collector.extend(edit self, id: LinkId, expiry: Expiry) fails Refusal {
   claim never panics except [dates.shifted]
   claim terminates
-  claim if (old self).get_link(id) is some(was) {
+  claim if not @owns_link(id) {
+    fails :other_store
+  } else if (old self).get_link(id) is some(was) {
     if not expiry.lasts(:through((old self).today())) {
       fails :in_the_past
     } else if not expiry.lasts(was.expiry) {
@@ -195,7 +216,14 @@ pub fn Collector.extend(edit self, id: LinkId, expiry: Expiry) fails Refusal {
 pub fn Collector.unlink(edit self, id: LinkId) fails Refusal {
   claim never panics except [dates.shifted]
   claim terminates
-  claim if (old self).get_link(id) is none { fails :no_such_link } else { succeeds }
+  claim if not @owns_link(id) {
+    fails :other_store
+  } else if (old self).get_link(id) is none {
+    fails :no_such_link
+  } else {
+    succeeds
+  }
+
   claim if fails { identical(self, old self) }
   claim @get_link(id) is none
   claim @has_objects_of(old self) and @has_cases_of(old self) and @has_other_links_of(old self, id)
@@ -232,7 +260,7 @@ pub fn Collector.advance(edit self, to: Date) -> List<Freed<T>> fails Refusal {
   if day < @dates.today() { fail :in_the_past }
 
   expired = @dates.advance(day)
-  freed = take_values(edit @values, expired)
+  freed = take_values(edit @values, expired, @store_number)
   @size -= freed.size
   prove every at, value in @values { (value is not none) == @dates.graph.has_node(NodeIndex(at)) }
   prove every id: ObjectId {
@@ -267,6 +295,7 @@ pub fn Collector.due_before(self, date: Date) -> List<ObjectId> {
   @dates.nodes_due.due_before(days.from_date(date)).map(item => @object_id(NodeIndex(item)))
 }
 
+// This and the lookups below treat an id from another store as one that's gone.
 pub fn Collector.has(self, id: ObjectId) -> Bool {
   claim never panics
   claim terminates
@@ -323,10 +352,11 @@ pub fn Collector.chain(self, id: ObjectId) -> Chain? {
 pub fn Collector.get_link(self, id: LinkId) -> Link? {
   claim never panics
   claim terminates
-  claim (result is not none) == @dates.graph.links.finds(id.handle)
+  claim (result is not none) == (@owns_link(id) and @dates.graph.links.finds(id.handle))
   claim if result is some(link) { link.id == id and @describes(link, id.handle.index) }
+  claim if result is some(link) { @has(link.source) and @has(link.target) }
 
-  link = @dates.graph.link(try @dates.graph.links.find(id.handle))
+  link = @dates.graph.link(try @find_link(id))
   Link {
     id,
     source: @object_id(link.source),
@@ -370,12 +400,17 @@ fn Collector.add_node(edit self, take value: T) -> NodeIndex fails Refusal {
   node
 }
 
-fn take_values<T: Owned>(edit values: List<T?>, expired: [Expired]) -> List<Freed<T>> {
+fn take_values<T: Owned>(
+  edit values: List<T?>,
+  expired: [Expired],
+  store_number: u32,
+) -> List<Freed<T>> {
   proved require every each in expired { values.get(Int(each.handle.index)) is some(some(_)) }
   proved require expired.all_distinct(each => each.handle.index)
   claim never panics
   claim terminates
   claim result.size == expired.size and has_moved(old values, values, expired, result)
+  claim every each in result { each.id.store_number == store_number }
 
   var freed = List<Freed<T>>()
   for at, each in expired {
@@ -383,7 +418,7 @@ fn take_values<T: Owned>(edit values: List<T?>, expired: [Expired]) -> List<Free
 
     value = values[Int(each.handle.index)].take() else panic("every node has a value")
     freed.push(Freed {
-      id: ObjectId { handle: each.handle },
+      id: ObjectId { store_number, handle: each.handle },
       value,
       last_day: each.last_day.date(),
     })
@@ -404,23 +439,38 @@ fn Collector.describe(self, index: LinkIndex) -> Link {
 fn Collector.object_id(self, node: NodeIndex) -> ObjectId {
   proved require @dates.graph.has_node(node)
 
-  ObjectId { handle: @dates.graph.nodes.handle(node) }
+  ObjectId { store_number: @store_number, handle: @dates.graph.nodes.handle(node) }
 }
 
 fn Collector.link_id(self, link: LinkIndex) -> LinkId {
   proved require @dates.graph.has_link(link)
 
-  LinkId { handle: @dates.graph.links.handle(link) }
+  LinkId { store_number: @store_number, handle: @dates.graph.links.handle(link) }
 }
 
-fn Collector.find(self, id: ObjectId) -> NodeIndex? { @dates.graph.nodes.find(id.handle) }
+// Every id that a caller gives is looked up by one of these two.
+fn Collector.find(self, id: ObjectId) -> NodeIndex? {
+  if id.store_number != @store_number { return none }
+  @dates.graph.nodes.find(id.handle)
+}
+
+fn Collector.find_link(self, id: LinkId) -> LinkIndex? {
+  if id.store_number != @store_number { return none }
+  @dates.graph.links.find(id.handle)
+}
+
+fn Collector.check_store(self, store_number: u32) fails Refusal {
+  if store_number != @store_number { fail :other_store }
+}
 
 fn Collector.node(self, id: ObjectId) -> NodeIndex fails Refusal {
+  @check_store(id.store_number)
   @find(id) else fail :no_such_object
 }
 
 fn Collector.live_link(self, id: LinkId) -> LinkIndex fails Refusal {
-  @dates.graph.links.find(id.handle) else fail :no_such_link
+  @check_store(id.store_number)
+  @find_link(id) else fail :no_such_link
 }
 
 fn Collector.day_to_come(self, expiry: Expiry) -> Day fails Refusal {

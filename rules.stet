@@ -152,19 +152,24 @@ pub spec fn Collector.reports_losses(self, before: Collector<T>, freed: [Freed<T
 
 // Ids
 
+// Whether an id belongs to this store's number. What it stood for may have gone.
+pub spec fn Collector.owns(self, id: ObjectId) -> Bool { id.store_number == @store_number }
+
+pub spec fn Collector.owns_link(self, id: LinkId) -> Bool { id.store_number == @store_number }
+
 // Whether an id is one that the collector has given out, and so will never give out again.
 pub spec fn Collector.has_issued(self, id: ObjectId) -> Bool { @has(id) or @has_freed(id) }
 
 pub spec fn Collector.has_freed(self, id: ObjectId) -> Bool {
-  @dates.graph.nodes.has_spent(id.handle)
+  @owns(id) and @dates.graph.nodes.has_spent(id.handle)
 }
 
 pub spec fn Collector.has_issued_link(self, id: LinkId) -> Bool {
-  @dates.graph.links.finds(id.handle) or @has_dropped(id)
+  (@owns_link(id) and @dates.graph.links.finds(id.handle)) or @has_dropped(id)
 }
 
 pub spec fn Collector.has_dropped(self, id: LinkId) -> Bool {
-  @dates.graph.links.has_spent(id.handle)
+  @owns_link(id) and @dates.graph.links.has_spent(id.handle)
 }
 
 // Whether each slot is at least as far on as it was, so that no old id can come back into use.
@@ -176,7 +181,10 @@ pub spec fn Collector.remembers_ids_of(self, before: Collector<T>) -> Bool {
 // Whether this is how callers see one of the engine's links.
 spec fn Collector.describes(self, link: Link, index: LinkIndex) -> Bool {
   graph = @dates.graph
-  link.id.handle.index == index
+  @owns_link(link.id)
+    and @owns(link.source)
+    and @owns(link.target)
+    and link.id.handle.index == index
     and graph.links.finds(link.id.handle)
     and link.source.handle.index == graph.source(index)
     and graph.nodes.finds(link.source.handle)
