@@ -1,13 +1,7 @@
 # Notes
 
 ## Open questions about the spec
-- **What happens when an object loses its last chain in the middle of a day?** The spec frees an
-  object "when the calendar passes" its last day, but also says that any remaining object can show
-  its chain. Freeing can't be undone, so the object stays until the calendar next advances. Until
-  then its last day is today, it has no chain to show, and a new link saves it. A new object that
-  nothing refers to yet is treated the same way. Right after an advance, every object has a chain.
-- **Can a link be extended after it has lapsed?** No: it's gone. If both objects are still there,
-  add a new link.
+None.
 
 ## Rules that must always hold
 1. Nothing is freed while a complete chain from an open case still reaches it.
@@ -20,8 +14,14 @@
 7. A call that's refused changes nothing.
 8. An id from a store with another number never finds or changes anything, whichever call it's given
    to.
+9. The order of expiries is the one that the collector itself goes by: an earlier date is less than a
+   later one, and every date is less than indefinite.
 
 ## Other rules
+- An object with no chain, because it's new or has lost its last one, stays until the calendar next
+  advances. Until then its last day is today, it shows no chain, and a new link saves it.
+- A link that has lapsed is gone, and can't be extended. If both objects are still there, add a new
+  link.
 - Opening a case that's open, closing one that isn't, extending a link to the expiry that it has, and
   advancing to today all succeed, and change nothing.
 - An object may link to itself, and two objects may have any number of links between them.
