@@ -11,7 +11,8 @@ import ./engine/days { Day }
 import ./engine/graph { LinkIndex, NodeIndex }
 import ./engine/slots
 
-// Either :through(date), which includes that date, or :indefinite.
+// Either Expiry.through(date), which includes that date, or Expiry.indefinite(). Expiries are
+// ordered by how long they last, so `<`, `max` and `sorted` work on them.
 pub type Expiry = days.Expiry
 
 // An id never refers to anything else once its object or link is gone, or to anything in a store
@@ -163,7 +164,7 @@ pub fn Collector.link(
     fails :other_store
   } else if not ((old self).has(source) and (old self).has(target)) {
     fails :no_such_object
-  } else if not expiry.lasts(:through((old self).today())) {
+  } else if not expiry.lasts(Expiry.through((old self).today())) {
     fails :in_the_past
   } else if not (old self).has_room_for_link() {
     fails :full
@@ -192,7 +193,7 @@ pub fn Collector.extend(edit self, id: LinkId, expiry: Expiry) fails Refusal {
   claim if not @owns_link(id) {
     fails :other_store
   } else if (old self).get_link(id) is some(was) {
-    if not expiry.lasts(:through((old self).today())) {
+    if not expiry.lasts(Expiry.through((old self).today())) {
       fails :in_the_past
     } else if not expiry.lasts(was.expiry) {
       fails :would_shorten
@@ -245,10 +246,10 @@ pub fn Collector.advance(edit self, to: Date) -> List<Freed<T>> fails Refusal {
   // Nothing is freed while a complete chain reaches it.
   claim every chain: Chain {
     every id: ObjectId {
-      if (old self).is_chain(chain, id) and chain.lasts(:through(to)) { @has(id) }
+      if (old self).is_chain(chain, id) and chain.lasts(Expiry.through(to)) { @has(id) }
     }
   } by {
-    no_chain_outlasts_the_last_day(old self, chain, id, :through(to))
+    no_chain_outlasts_the_last_day(old self, chain, id, Expiry.through(to))
   }
 
   // Once the calendar has moved, whatever is left has a chain to show.
@@ -318,7 +319,7 @@ pub fn Collector.last_day(self, id: ObjectId) -> Expiry? {
   claim never panics
   claim terminates
   claim (result is not none) == @has(id)
-  claim if result is some(last) { last.lasts(:through(@today())) }
+  claim if result is some(last) { last.lasts(Expiry.through(@today())) }
 
   node = try @find(id)
   proof dates.day_is_current(@dates, node)
@@ -335,11 +336,11 @@ pub fn Collector.chain(self, id: ObjectId) -> Chain? {
     @is_chain(chain, id) and @last_day(id) is some(last) and chain.lasts(last)
   }
 
-  claim if result is none and @has(id) { @last_day(id) == :through(@today()) }
+  claim if result is none and @has(id) { @last_day(id) == Expiry.through(@today()) }
   claim every chain: Chain {
     if @is_chain(chain, id) { result is not none }
   } by {
-    chain_gives_its_day(self, chain, id, :through(@today()))
+    chain_gives_its_day(self, chain, id, Expiry.through(@today()))
   }
 
   node = try @find(id)

@@ -1,6 +1,6 @@
 fn january(day: Int) -> Date { Date.of(2027, 1, day) else panic("January has that day") }
 
-fn through(day: Int) -> Expiry { :through(january(day)) }
+fn through(day: Int) -> Expiry { Expiry.through(january(day)) }
 
 fn new_store() -> Collector<Text> { Collector.new(january(8), store_number: 1) }
 
@@ -10,14 +10,14 @@ test "an object's last day comes from the chain whose earliest expiry is latest"
   folder = store.add("folder")
   receipt = store.add("receipt")
   store.link(audit, folder, through(12))
-  store.link(folder, receipt, :indefinite)
+  store.link(folder, receipt, Expiry.indefinite())
   expect store.last_day(receipt) == through(12)
 
   store.link(audit, receipt, through(10))
   expect store.last_day(receipt) == through(12)
   store.link(audit, receipt, through(20))
   expect store.last_day(receipt) == through(20) and store.last_day(folder) == through(12)
-  expect store.last_day(audit) == :indefinite
+  expect store.last_day(audit) == Expiry.indefinite()
 }
 
 test "a link from the past is refused, and one that ends today isn't" {
@@ -43,8 +43,8 @@ test "extending a link moves the dates behind it, as far as the next limit" {
   receipt = store.add("receipt")
   hold = store.link(audit, folder, through(10))
   store.link(folder, receipt, through(20))
-  store.extend(hold, :indefinite)
-  expect store.last_day(folder) == :indefinite and store.last_day(receipt) == through(20)
+  store.extend(hold, Expiry.indefinite())
+  expect store.last_day(folder) == Expiry.indefinite() and store.last_day(receipt) == through(20)
   expect store.extend(hold, through(31)) fails :would_shorten
 }
 
@@ -53,8 +53,8 @@ test "a loop falls back on its next best chain, and not on itself" {
   audit = store.add_case("audit")
   letter = store.add("letter")
   reply = store.add("reply")
-  store.link(letter, reply, :indefinite)
-  store.link(reply, letter, :indefinite)
+  store.link(letter, reply, Expiry.indefinite())
+  store.link(reply, letter, Expiry.indefinite())
   long = store.link(audit, letter, through(30))
   short = store.link(audit, reply, through(10))
   expect store.last_day(letter) == through(30) and store.last_day(reply) == through(30)
@@ -70,10 +70,10 @@ test "two cases that refer to each other are kept only while one is open" {
   var store = new_store()
   audit = store.add_case("audit")
   appeal = store.add_case("appeal")
-  store.link(audit, appeal, :indefinite)
-  store.link(appeal, audit, :indefinite)
+  store.link(audit, appeal, Expiry.indefinite())
+  store.link(appeal, audit, Expiry.indefinite())
   store.close_case(audit)
-  expect store.last_day(audit) == :indefinite and not store.is_open_case(audit)
+  expect store.last_day(audit) == Expiry.indefinite() and not store.is_open_case(audit)
   store.close_case(appeal)
   expect store.last_day(audit) == through(8) and store.last_day(appeal) == through(8)
 }
@@ -95,9 +95,9 @@ test "an object is kept on its last day, and freed on the next" {
     == [Freed { id: receipt, value: "receipt", last_day: january(10) }]
 
   // These take the freed slots, and the old ids mustn't find them.
-  store.link(audit, store.add("invoice"), :indefinite)
+  store.link(audit, store.add("invoice"), Expiry.indefinite())
   expect store.get(receipt) is none and store.last_day(receipt) is none
-  expect store.link(audit, receipt, :indefinite) fails :no_such_object
+  expect store.link(audit, receipt, Expiry.indefinite()) fails :no_such_object
   expect store.unlink(hold) fails :no_such_link
 }
 
@@ -107,9 +107,9 @@ test "a loop of indefinite links is freed when the link into it lapses" {
   letter = store.add("letter")
   reply = store.add("reply")
   store.link(audit, letter, through(10))
-  store.link(letter, letter, :indefinite)
-  store.link(letter, reply, :indefinite)
-  store.link(reply, letter, :indefinite)
+  store.link(letter, letter, Expiry.indefinite())
+  store.link(letter, reply, Expiry.indefinite())
+  store.link(reply, letter, Expiry.indefinite())
   expect store.free_before(11).sorted() == ["letter", "reply"]
 }
 
@@ -118,7 +118,7 @@ test "an object that loses its chain can be saved until the day ends" {
   audit = store.add_case("audit")
   receipt = store.add("receipt")
   _ = store.add("stray")
-  store.unlink(store.link(audit, receipt, :indefinite))
+  store.unlink(store.link(audit, receipt, Expiry.indefinite()))
   expect store.free_before(8) == []
   store.link(audit, receipt, through(9))
   expect store.free_before(9) == ["stray"]
@@ -145,10 +145,11 @@ test "the calendar runs from the first date to the last" {
   var store = Collector<Text>.new(first, store_number: 1)
   audit = store.add_case("audit")
   deed = store.add("deed")
-  store.link(audit, deed, :through(last))
-  store.link(audit, store.add("note"), :through(first))
+  store.link(audit, deed, Expiry.through(last))
+  store.link(audit, store.add("note"), Expiry.through(first))
   expect store.advance(last).map(freed => freed.last_day) == [first]
-  expect store.last_day(deed) == :through(last) and store.last_day(audit) == :indefinite
+  expect store.last_day(deed) == Expiry.through(last)
+    and store.last_day(audit) == Expiry.indefinite()
 }
 
 unique type Original { number: Int }
@@ -183,10 +184,10 @@ test "an object shows its best chain, and not its shortest" {
 
   store.link(audit, receipt, through(10))
   first = store.link(appeal, folder, through(20))
-  second = store.link(folder, receipt, :indefinite)
+  second = store.link(folder, receipt, Expiry.indefinite())
   links: List<Link> = [
     Link { id: first, source: appeal, target: folder, expiry: through(20) },
-    Link { id: second, source: folder, target: receipt, expiry: :indefinite },
+    Link { id: second, source: folder, target: receipt, expiry: Expiry.indefinite() },
   ]
 
   expect store.chain(receipt) == Chain { open_case: appeal, links }

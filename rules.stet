@@ -32,7 +32,7 @@ pub spec fn Collector.is_reached(self, id: ObjectId) -> Bool {
 pub spec fn Collector.is_cut_off(self, group: [ObjectId], date: Date) -> Bool {
   (every id in group { not @is_open_case(id) }) and every id: LinkId {
     if @get_link(id) is some(link) and group.has(link.target) and not group.has(link.source) {
-      not link.expiry.lasts(:through(date))
+      not link.expiry.lasts(Expiry.through(date))
     }
   }
 }
@@ -91,7 +91,7 @@ pub spec fn Collector.has_added(self, before: Collector<T>, id: ObjectId, value:
 // Advancing
 
 pub spec fn Collector.is_due_before(self, id: ObjectId, date: Date) -> Bool {
-  @last_day(id) is some(last) and not last.lasts(:through(date))
+  @last_day(id) is some(last) and not last.lasts(Expiry.through(date))
 }
 
 // Whether these objects are all different, and in the order of their last days.
@@ -120,7 +120,7 @@ pub spec fn Collector.has_kept_through(self, before: Collector<T>, date: Date) -
     and every id: LinkId {
       @get_link(id)
         == if before.get_link(id) is some(link)
-            and link.expiry.lasts(:through(date))
+            and link.expiry.lasts(Expiry.through(date))
             and @has(link.source)
             and @has(link.target) {
               some(link)
@@ -136,7 +136,7 @@ pub spec fn Collector.reports_losses(self, before: Collector<T>, freed: [Freed<T
     and (every each in freed {
       not @has(each.id)
         and identical(before.get(each.id), some(each.value))
-        and before.last_day(each.id) == :through(each.last_day)
+        and before.last_day(each.id) == Expiry.through(each.last_day)
     })
     and (every id: ObjectId {
       if before.has(id) and not @has(id) {

@@ -12,7 +12,7 @@ fn after(days: Int) -> Date {
 }
 
 fn random_expiry(edit rng: random.Rng) -> Expiry {
-  if rng.chance(0.3) { :indefinite } else { :through(after(rng.below(ten_years))) }
+  if rng.chance(0.3) { Expiry.indefinite() } else { Expiry.through(after(rng.below(ten_years))) }
 }
 
 fn timed<E>(name: Str, count: Int, unit: Str, work: fn() fails E) fails E {
@@ -45,7 +45,7 @@ fn tangle() {
 
   rng.shuffle(edit links)
   timed("extend links", size / 10, "each", () => {
-    for link in links.last_items(size / 10) { store.extend(link, :indefinite) }
+    for link in links.last_items(size / 10) { store.extend(link, Expiry.indefinite()) }
   })
 
   timed("remove links", size / 2, "each", () => {
@@ -72,7 +72,7 @@ fn office() {
     for n in 0..size / 10 {
       (case, folder) = (store.add_case(n), store.add(n))
       cases.push(case)
-      store.link(case, form, :indefinite)
+      store.link(case, form, Expiry.indefinite())
       store.link(case, folder, random_expiry(edit rng))
       for _ in 0..8 { store.link(folder, store.add(n), random_expiry(edit rng)) }
     }
@@ -89,9 +89,9 @@ fn one_large_folder() {
   Console.print("One folder that holds everything")
   var store = Collector<Int>.new(start, store_number: 1)
   (case, folder) = (store.add_case(0), store.add(0))
-  var hold = store.link(case, folder, :through(after(1)))
-  for n in 0..size { store.link(folder, store.add(n), :indefinite) }
-  timed("extend its link", size, "a date", () => store.extend(hold, :indefinite))
+  var hold = store.link(case, folder, Expiry.through(after(1)))
+  for n in 0..size { store.link(folder, store.add(n), Expiry.indefinite()) }
+  timed("extend its link", size, "a date", () => store.extend(hold, Expiry.indefinite()))
 
   // From the 16th level on, a move takes a repair.
   var parent = case
@@ -99,14 +99,14 @@ fn one_large_folder() {
     timed(name, 15, "each", () => {
       for n in 0..15 {
         shelf = store.add(n)
-        store.link(parent, shelf, :indefinite)
-        store.unlink(replace(edit hold, store.link(shelf, folder, :indefinite)))
+        store.link(parent, shelf, Expiry.indefinite())
+        store.unlink(replace(edit hold, store.link(shelf, folder, Expiry.indefinite())))
         parent = shelf
       }
     })
   }
 
-  store.link(case, folder, :through(after(5)))
+  store.link(case, folder, Expiry.through(after(5)))
   timed("fall back on a shorter link", size, "a date", () => store.unlink(hold))
 }
 
@@ -116,12 +116,12 @@ fn one_long_chain() {
   var objects: List<ObjectId> = [store.add_case(0)]
   for n in 0..size {
     objects.push(store.add(n))
-    links.push(store.link(objects[n], objects[n + 1], :indefinite))
+    links.push(store.link(objects[n], objects[n + 1], Expiry.indefinite()))
   }
 
   timed("replace a link, which changes no date", 100, "each", () => {
     for n in 0..size by size / 100 {
-      store.link(objects[n], objects[n + 1], :indefinite)
+      store.link(objects[n], objects[n + 1], Expiry.indefinite())
       store.unlink(links[n])
     }
   })
@@ -137,16 +137,16 @@ fn one_shared_form() {
   var store = Collector<Int>.new(start, store_number: 1)
   form = store.add(0)
   for n in 0..size {
-    store.link(store.add_case(n), form, :through(after(n % ten_years)))
+    store.link(store.add_case(n), form, Expiry.through(after(n % ten_years)))
   }
 
   case = store.add_case(0)
   timed("add and remove a link that outlasts the rest", 1, "once", () => {
-    store.unlink(store.link(case, form, :indefinite))
+    store.unlink(store.link(case, form, Expiry.indefinite()))
   })
 
   timed("do that again and again", 3 * size, "each", () => {
-    for _ in 0..3 * size { store.unlink(store.link(case, form, :indefinite)) }
+    for _ in 0..3 * size { store.unlink(store.link(case, form, Expiry.indefinite())) }
   })
 }
 

@@ -1,5 +1,5 @@
 // A few years in a tax office's document store.
-import lapse { Collector, ObjectId }
+import lapse { Collector, Expiry, ObjectId }
 import time { Date }
 
 fn date(text: Str) -> Date { Date.parse(text) else panic("{text} isn't a date") }
@@ -32,15 +32,15 @@ fn main() {
   receipt = store.add("receipt")
 
   Console.print("An audit holds a tax return. The return and its receipt refer to each other.")
-  store.link(audit, tax_return, :through(date("2028-12-31")))
-  store.link(tax_return, receipt, :indefinite)
-  store.link(receipt, tax_return, :indefinite)
+  store.link(audit, tax_return, Expiry.through(date("2028-12-31")))
+  store.link(tax_return, receipt, Expiry.indefinite())
+  store.link(receipt, tax_return, Expiry.indefinite())
   explain(store, receipt)
 
   Console.print("An appeal cites the receipt, and then extends its hold.")
   appeal = store.add_case("appeal")
-  citation = store.link(appeal, receipt, :through(date("2027-06-30")))
-  store.extend(citation, :through(date("2031-06-30")))
+  citation = store.link(appeal, receipt, Expiry.through(date("2027-06-30")))
+  store.extend(citation, Expiry.through(date("2031-06-30")))
   explain(store, tax_return)
 
   Console.print("The appeal is closed.")

@@ -1,15 +1,37 @@
 // Expiry dates as callers see them, and as the engine stores them.
 import time { Date }
 
-// How long a link lasts or an object is kept. The date itself is included.
-pub type Expiry = through(Date) | indefinite
+// How long a link lasts or an object is kept. An earlier date is less than a later one, and every
+// date is less than indefinite. It's a record because a variant can't be ordered.
+pub type Expiry { day: Day } where 1 <= day <= last_dated or day == forever
+
+Expiry is Ordered
+
+// The date itself is included.
+pub fn Expiry.through(date: Date) -> Expiry {
+  claim never panics
+  claim result.date() == date
+
+  Expiry { day: from_date(date) }
+}
+
+pub fn Expiry.indefinite() -> Expiry {
+  claim never panics
+  claim result.date() is none
+
+  Expiry { day: forever }
+}
+
+// Returns the last date that's included, or none if the expiry is indefinite.
+pub fn Expiry.date(self) -> Date? {
+  claim never panics
+
+  if @day == forever { none } else { @day.date() }
+}
 
 Expiry is Shown {
   fn text(self) -> Text {
-    match self {
-      :through(date) => "through {date}"
-      :indefinite => "indefinitely"
-    }
+    if @date() is some(date) { "through {date}" } else { "indefinitely" }
   }
 }
 
@@ -32,12 +54,7 @@ pub type DatedDay = Day where 1 <= it <= last_dated
 
 pub fn from_date(date: Date) -> DatedDay { Day(date.day_number() + offset) }
 
-pub fn from_expiry(expiry: Expiry) -> Day {
-  match expiry {
-    :through(date) => from_date(date)
-    :indefinite => forever
-  }
-}
+pub fn from_expiry(expiry: Expiry) -> Day { expiry.day }
 
 pub fn Day.date(self) -> Date {
   proved require 1 <= self <= last_dated
@@ -51,15 +68,13 @@ pub fn Day.expiry(self) -> Expiry {
   require 1 <= self <= last_dated or self == forever
   claim from_expiry(result) == self
 
-  if self == forever { :indefinite } else { :through(@date()) }
+  Expiry { day: self }
 }
 
 // Whether this expiry is the same as another, or later.
 pub spec fn Expiry.lasts(self, until: Expiry) -> Bool {
-  match self {
-    :indefinite => true
-    :through(date) => until is :through(other) and date >= other
-  }
+  date = @date() else return true
+  until.date() is some(other) and date >= other
 }
 
 // Whether a day stands for a date or for "indefinitely".
@@ -76,4 +91,5 @@ pub proof fn days_are_in_calendar_order(a: Date, b: Date) {
 pub proof fn expiries_are_in_order(a: Expiry, b: Expiry) {
   about a.lasts(b)
   claim a.lasts(b) == (from_expiry(a) >= from_expiry(b))
+  claim a.lasts(b) == (a >= b)
 }

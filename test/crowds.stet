@@ -19,7 +19,7 @@ const last = 6
 fn after(days: Int) -> Date { today.plus_days(days) else panic("tests stay near today") }
 
 fn expiry_of(day: Int) -> Expiry {
-  if day == last { :indefinite } else { :through(after(day)) }
+  if day == last { Expiry.indefinite() } else { Expiry.through(after(day)) }
 }
 
 type Office {
@@ -36,7 +36,7 @@ fn Office.add_bystander(edit self, latest: Int) -> ObjectId {
   var end = @store.add_case(0)
   for _ in 0..@rng.below(40) {
     next = @store.add(0)
-    @store.link(end, next, :indefinite)
+    @store.link(end, next, Expiry.indefinite())
     end = next
   }
 
@@ -73,13 +73,13 @@ fn Office.change(edit self) {
   match @rng.below(10) {
     0 => @store.open_case(a)
     1..=5 => @store.close_case(a)
-    6 => @store.extend(@links[pick], :indefinite)
+    6 => @store.extend(@links[pick], Expiry.indefinite())
     else => @store.unlink(@links.swap_remove(pick))
   }
 }
 
 fn Office.wind_up(edit self) {
-  kept = @busy.filter(id => @store.last_day(id) == :indefinite)
+  kept = @busy.filter(id => @store.last_day(id) == Expiry.indefinite())
   _ = @store.advance(after(last))
   if @busy.filter(id => @store.has(id)) != kept { panic("only what's kept indefinitely is left") }
 }

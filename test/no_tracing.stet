@@ -21,17 +21,17 @@ fn after(days: Int) -> Date {
 fn quickest_round(bystanders: Int) -> Int {
   var store = Collector<Int>.new(first_day, store_number: 1)
   (case, folder, form) = (store.add_case(0), store.add(0), store.add(0))
-  store.link(case, folder, :indefinite)
+  store.link(case, folder, Expiry.indefinite())
   days = rounds * days_per_round
   for day in 0..days {
     note = store.add(day)
-    store.link(folder, note, :through(after(day)))
-    store.link(note, form, :indefinite)
-    store.link(folder, form, :through(after(day)))
+    store.link(folder, note, Expiry.through(after(day)))
+    store.link(note, form, Expiry.indefinite())
+    store.link(folder, form, Expiry.through(after(day)))
   }
 
   for n in 0..bystanders {
-    expiry: Expiry = if n % 2 == 0 { :indefinite } else { :through(after(days + n % 1000)) }
+    expiry = if n % 2 == 0 { Expiry.indefinite() } else { Expiry.through(after(days + n % 1000)) }
     bystander = store.add(n)
     store.link(folder, bystander, expiry)
     store.link(bystander, form, expiry)

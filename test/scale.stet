@@ -12,7 +12,7 @@ const unreached = -1
 fn date_of(day: Int) -> Date { first_day.plus_days(day) else panic("tests stay near today") }
 
 fn expiry_of(day: Int) -> Expiry {
-  if day == indefinite { :indefinite } else { :through(date_of(day)) }
+  if day == indefinite { Expiry.indefinite() } else { Expiry.through(date_of(day)) }
 }
 
 fn check(holds: Bool, rule: Str) {
@@ -117,7 +117,7 @@ fn Run.check_chain(self, chain: lapse.Chain, place: Int, last: Int) {
   for link in chain.links {
     check(link.source == at, "a chain's links join up")
     at = link.target
-    if link.expiry is :through(date) {
+    if link.expiry.date() is some(date) {
       earliest = min(earliest, time.days_between(first_day, date))
     }
   }

@@ -1,6 +1,6 @@
 // Checks that a case which uses a shared form is as quick to close after 100,000 earlier cases as
 // after 100. An archive keeps each closed case for seven years, and with it its link to the form.
-import lapse { Collector }
+import lapse { Collector, Expiry }
 import time { Date }
 
 const today = Date { year: 2027, month: 1, day: 1 }
@@ -19,8 +19,8 @@ fn quickest_round(earlier_cases: Int) -> Int {
   (archive, form) = (store.add_case(0), store.add(0))
   for n in 0..earlier_cases {
     case = store.add(n)
-    store.link(archive, case, :through(after(n % 2555)))
-    store.link(case, form, :indefinite)
+    store.link(archive, case, Expiry.through(after(n % 2555)))
+    store.link(case, form, Expiry.indefinite())
   }
 
   var quickest = Int.max_value()
@@ -28,15 +28,15 @@ fn quickest_round(earlier_cases: Int) -> Int {
     began = Clock.monotonic()
     for n in 0..cases_per_round {
       case = store.add_case(n)
-      store.link(case, form, :indefinite)
-      store.link(archive, case, :through(after(2555)))
+      store.link(case, form, Expiry.indefinite())
+      store.link(archive, case, Expiry.through(after(2555)))
       store.close_case(case)
     }
 
     quickest = min(quickest, (Clock.monotonic() - began).micros())
   }
 
-  if store.last_day(form) != :through(after(2555)) { panic("the archive keeps the form") }
+  if store.last_day(form) != Expiry.through(after(2555)) { panic("the archive keeps the form") }
   _ = store.advance(after(2556))
   if store.size != 1 { panic("everything else goes when the archive lets go") }
   quickest

@@ -9,7 +9,7 @@ const first_day = Date { year: 2027, month: 12, day: 28 }
 fn date_of(day: Int) -> Date { first_day.plus_days(day) else panic("tests stay near today") }
 
 fn expiry_of(day: Int) -> Expiry {
-  if day == indefinite { :indefinite } else { :through(date_of(day)) }
+  if day == indefinite { Expiry.indefinite() } else { Expiry.through(date_of(day)) }
 }
 
 // Picks an object or a link, counting back from the newest. It may pick one that's gone.

@@ -10,7 +10,7 @@ type Region { store: Collector<Text>, case: ObjectId, document: ObjectId, hold: 
 fn Region.new(store_number: u32, case_name: Str, document_name: Str) -> Region {
   var store = Collector<Text>.new(date("2027-01-08"), store_number)
   (case, document) = (store.add_case(case_name), store.add(document_name))
-  hold = store.link(case, document, :indefinite)
+  hold = store.link(case, document, Expiry.indefinite())
   Region { store, case, document, hold }
 }
 
@@ -18,7 +18,7 @@ fn north_and_south() -> (Region, Region) {
   (Region.new(1, "audit", "receipt"), Region.new(2, "appeal", "letter"))
 }
 
-fn through(text: Str) -> Expiry { :through(date(text)) }
+fn through(text: Str) -> Expiry { Expiry.through(date(text)) }
 
 test "closing another store's case frees nothing here" {
   var (north, south) = north_and_south()
@@ -31,14 +31,14 @@ test "closing another store's case frees nothing here" {
 test "another store's link can't be removed or extended" {
   var (north, south) = north_and_south()
   expect north.store.unlink(south.hold) fails :other_store
-  expiry = each(Expiry.indefinite, through("2027-06-30"), through("2027-01-01"))
+  expiry = each(Expiry.indefinite(), through("2027-06-30"), through("2027-01-01"))
   expect north.store.extend(south.hold, expiry) fails :other_store
-  expect north.store.last_day(north.document) == :indefinite
+  expect north.store.last_day(north.document) == Expiry.indefinite()
 }
 
 test "a link is refused if either end is another store's" {
   var (north, south) = north_and_south()
-  expiry = each(Expiry.indefinite, through("2027-01-01"))
+  expiry = each(Expiry.indefinite(), through("2027-01-01"))
   expect north.store.link(north.case, south.document, expiry) fails :other_store
   expect north.store.link(south.case, north.document, expiry) fails :other_store
   expect north.store.link(south.case, south.document, expiry) fails :other_store
@@ -49,8 +49,8 @@ test "belonging to another store comes before having been freed" {
   var (north, south) = north_and_south()
   draft = north.store.add("draft")
   expect north.store.advance(date("2027-01-09")).map(freed => freed.id) == [draft]
-  expect north.store.link(draft, south.document, :indefinite) fails :other_store
-  expect north.store.link(draft, north.document, :indefinite) fails :no_such_object
+  expect north.store.link(draft, south.document, Expiry.indefinite()) fails :other_store
+  expect north.store.link(draft, north.document, Expiry.indefinite()) fails :no_such_object
   expect south.store.open_case(draft) fails :other_store
 }
 
