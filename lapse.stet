@@ -300,6 +300,7 @@ pub fn Collector.due_before(self, date: Date) -> List<ObjectId> {
 pub fn Collector.has(self, id: ObjectId) -> Bool {
   claim never panics
   claim terminates
+  claim if result { @owns(id) }
 
   @find(id) is not none
 }
