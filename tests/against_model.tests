@@ -230,10 +230,13 @@ fn Pair.try_ids_of(edit self, other: Pair, term: Term) {
 // A step that both stores take keeps them alike, so that their ids differ as little as they can.
 type Takers = north | south | both
 
+// Every pair of ids is tried after each step, so a long history would be slow.
+type History = List<(Takers, Step)> where it.size <= 30
+
 test "no id finds or changes anything in a store with another number" (
   number: u32,
   gap: u32,
-  steps: List<(Takers, Step)>,
+  steps: History,
   term: Term,
 ) {
   var north = Pair.with_objects(4, number), south = Pair.with_objects(4, number +% max(gap, 1))
