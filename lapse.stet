@@ -296,6 +296,26 @@ pub fn Collector.due_before(self, date: Date) -> List<ObjectId> {
   @dates.nodes_due.due_before(days.from_date(date)).map(item => @object_id(NodeIndex(item)))
 }
 
+// Lists all the objects, including the open cases, in no promised order.
+pub fn Collector.objects(self) -> List<ObjectId> {
+  claim never panics
+  claim terminates
+  claim every id: ObjectId { result.has(id) == @has(id) }
+  claim result.all_distinct(id => id)
+
+  @dates.graph.nodes.in_use().map(node => @object_id(node))
+}
+
+// Lists the open cases, in no promised order.
+pub fn Collector.open_cases(self) -> List<ObjectId> {
+  claim never panics
+  claim terminates
+  claim every id: ObjectId { result.has(id) == @is_open_case(id) }
+  claim result.all_distinct(id => id)
+
+  @objects().filter(id => @is_open_case(id))
+}
+
 // This and the lookups below treat an id from another store as one that's gone.
 pub fn Collector.has(self, id: ObjectId) -> Bool {
   claim never panics

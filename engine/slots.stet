@@ -86,6 +86,29 @@ pub fn Slots.is_in_use(self, index: Index<T>) -> Bool {
   @slots.get(u32(index)) is some(slot) and slot.generation % 2 == 1
 }
 
+// Lists the slots that are in use.
+pub fn Slots.in_use(self) -> List<Index<T>> {
+  claim never panics
+  claim terminates
+  claim every index in result { @has(index) }
+  claim result.all_distinct(index => index)
+  claim every index: Index<T> {
+    if @has(index) { result.has(index) }
+  }
+
+  var found = List<Index<T>>()
+  for at, slot in @slots {
+    invariant every index in found { @has(index) and Int(index) < at }
+    invariant every index: Index<T> {
+      if @has(index) and Int(index) < at { found.has(index) }
+    }
+
+    if slot.generation % 2 == 1 { found.push(Index<T>(at)) }
+  }
+
+  found
+}
+
 // Starts loading a slot into the cache. The index may be out of range.
 pub fn Slots.prefetch(self, index: Index<T>) { @slots.prefetch(Int(index)) }
 

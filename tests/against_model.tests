@@ -148,6 +148,8 @@ fn Pair.advance(edit self, day: Int) {
 
 fn Pair.compare(self) {
   expect @real.size == @model.objects.size and @real.today() == date_of(@model.today)
+  expect @numbers_of(@real.objects()) == @model.objects.keys().sorted()
+  expect @numbers_of(@real.open_cases()) == @model.open_cases.keys().sorted()
   last_days = @model.last_days()
   links = @model.links.keys().sorted().reversed().map(link => @described(link))
   expect @links.reversed().filter_map(id => @real.get_link(id)) == links
@@ -165,6 +167,10 @@ fn Pair.compare(self) {
     expect @real.get(id) == object
     expect @real.last_day(id) == expiry_of(last_days.get(object) else @model.today)
   }
+}
+
+fn Pair.numbers_of(self, ids: [ObjectId]) -> List<Int> {
+  ids.map(id => @objects.find(id) else panic("the object was added")).sorted()
 }
 
 // Chains may tie, so this accepts any that's real and lasts until the right day.
