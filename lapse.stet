@@ -16,7 +16,8 @@ import ./engine/slots
 pub type Expiry = days.Expiry
 
 // An id never refers to anything else once its object or link is gone, or to anything in a store
-// with another number. The engine keeps no ids, so the number takes no room there.
+// with another number, or to anything that another run made. The engine keeps no ids, so the
+// store's number takes no room there.
 pub type ObjectId { store_number: u32, handle: slots.Handle<graph.Node> }
 pub type LinkId { store_number: u32, handle: slots.Handle<graph.Link> }
 
@@ -30,8 +31,8 @@ pub type Refusal = no_such_object | no_such_link | in_the_past | would_shorten |
 Refusal is Shown {
   fn text(self) -> Text {
     match self {
-      :no_such_object => "the object has been freed"
-      :no_such_link => "the link has lapsed or been removed"
+      :no_such_object => "no such object in this store"
+      :no_such_link => "no such link in this store"
       :in_the_past => "the date is before the collector's today"
       :would_shorten => "the link already lasts longer than that"
       :full => "a collector holds at most {slots.capacity} objects, and as many links"
@@ -60,10 +61,11 @@ pub type Collector<T: Owned> {
   // The number of objects that haven't been freed.
   pub readonly size: Size = 0,
 }
-  claim @dates.is_valid()
+  claim @dates.is_valid() and @dates.graph.links.run == @dates.graph.nodes.run
   claim @values.size == @dates.graph.nodes.extent() and @size == @dates.graph.nodes.count()
   claim every at, value in @values { (value is not none) == @dates.graph.has_node(NodeIndex(at)) }
   claim every pub method except [get] { @store_number == old @store_number }
+  claim every pub method except [get] { @run_number() == (old self).run_number() }
   claim every pub method except [get] { @remembers_ids_of(old self) }
 
 // The collector never reads a clock, so its caller says what day it is. Give each store its own
@@ -72,6 +74,7 @@ pub fn Collector.new(today: Date, store_number: u32) -> Collector<T> {
   claim never panics
   claim terminates
   claim result.today() == today and result.store_number == store_number and result.size == 0
+  claim result.run_number() == 0
   claim every id: ObjectId { not result.has(id) }
   claim every id: LinkId { result.get_link(id) is none }
 
@@ -83,6 +86,14 @@ pub fn Collector.today(self) -> Date {
   claim terminates
 
   @dates.today().date()
+}
+
+// The number that the store was loaded with, or 0 if it's new. A copy keeps it.
+pub fn Collector.run_number(self) -> u32 {
+  claim never panics
+  claim terminates
+
+  @dates.graph.nodes.run
 }
 
 // Adds an object. Until a chain reaches it, its last day is today.
@@ -174,7 +185,9 @@ pub fn Collector.link(
 
   claim if fails { identical(self, old self) }
   claim if succeeds {
-    not (old self).has_issued_link(result) and @has_other_links_of(old self, result)
+    not (old self).has_issued_link(result)
+      and result.run_number() == @run_number()
+      and @has_other_links_of(old self, result)
   }
 
   claim @has_objects_of(old self) and @has_cases_of(old self)

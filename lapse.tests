@@ -125,13 +125,15 @@ test "an object that loses its chain can be saved until the day ends" {
 }
 
 test "a refusal says why" {
-  expect "{Refusal.no_such_object}" == "the object has been freed"
-  expect "{Refusal.no_such_link}" == "the link has lapsed or been removed"
+  expect "{Refusal.no_such_object}" == "no such object in this store"
+  expect "{Refusal.no_such_link}" == "no such link in this store"
   expect "{Refusal.in_the_past}" == "the date is before the collector's today"
   expect "{Refusal.would_shorten}" == "the link already lasts longer than that"
   expect "{Refusal.full}" == "a collector holds at most 4294967295 objects, and as many links"
   expect "{Refusal.other_store}" == "the id belongs to another store"
 }
+
+test "a new store is run 0" { expect new_store().run_number() == 0 }
 
 test "the calendar can't go back" {
   var store = new_store()

@@ -79,6 +79,7 @@ pub spec fn Collector.has_room_for_link(self) -> Bool { not @dates.graph.links.i
 // Whether the only change is an object with this value, under an id that's new.
 pub spec fn Collector.has_added(self, before: Collector<T>, id: ObjectId, value: T) -> Bool {
   not before.has_issued(id)
+    and id.run_number() == @run_number()
     and @has(id)
     and identical(@get(id), some(value))
     and @size == before.size + 1
@@ -157,7 +158,13 @@ pub spec fn Collector.owns(self, id: ObjectId) -> Bool { id.store_number == @sto
 
 pub spec fn Collector.owns_link(self, id: LinkId) -> Bool { id.store_number == @store_number }
 
-// Whether an id is one that the collector has given out, and so will never give out again.
+// The run in which an id was given out.
+pub spec fn ObjectId.run_number(self) -> u32 { @handle.run }
+
+pub spec fn LinkId.run_number(self) -> u32 { @handle.run }
+
+// Whether an id is one that the collector has given out, or one of another run, and so one that it
+// will never give out from now on.
 pub spec fn Collector.has_issued(self, id: ObjectId) -> Bool { @has(id) or @has_freed(id) }
 
 pub spec fn Collector.has_freed(self, id: ObjectId) -> Bool {

@@ -30,6 +30,7 @@ pub type Dates {
 pub fn Dates.new(today: DatedDay) -> Dates {
   claim result.is_valid() and result.today() == today
   claim result.graph.nodes.extent() == 0 and result.graph.nodes.count() == 0
+  claim result.graph.nodes.run == 0 and result.graph.links.run == 0
   claim every node: NodeIndex { not result.graph.has_node(node) }
   claim every link: LinkIndex { not result.graph.has_link(link) }
 

@@ -42,6 +42,7 @@ pub type Graph { pub readonly nodes: Slots<Node>, pub readonly links: Slots<Link
 
 pub fn Graph.new() -> Graph {
   claim result.nodes.extent() == 0 and result.nodes.count() == 0
+  claim result.nodes.run == 0 and result.links.run == 0
   claim every node: NodeIndex { not result.has_node(node) }
   claim every link: LinkIndex { not result.has_link(link) }
 

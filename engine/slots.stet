@@ -1,16 +1,24 @@
 // Storage whose slots are reused. The engine refers to a slot by its bare index, and callers by a
 // handle, which stops working once the slot has been emptied.
+//
+// A save that's behind doesn't know how far the generations went on, so a handle also names the run
+// in which it was given out.
 import ./lists { History, makes_newest }
 
 pub type Index<T> = distinct u32
 
-pub type Handle<T> { pub readonly index: Index<T>, pub readonly generation: u32 }
+pub type Handle<T> {
+  pub readonly index: Index<T>,
+  pub readonly generation: u32,
+  pub readonly run: u32,
+}
   claim @generation % 2 == 1
 
 pub Handle is Equal
 
-// The generation is odd while the slot is in use, and even while it's vacant.
-type Slot<T: Plain> { generation: u32, value: T }
+// The generation is odd while the slot is in use, and even while it's vacant. The run is the one
+// in which it was last filled.
+type Slot<T: Plain> { generation: u32, run: u32, value: T }
 
 // A slot that reaches this generation is never used again, since starting over would revive its old
 // handles.
@@ -20,12 +28,14 @@ const last_generation: u32 = 0xffff_fffe
 pub const capacity = 0xffff_ffff
 
 pub type Slots<T: Plain> {
+  // The run that new handles name.
+  pub readonly run: u32 = 0,
   slots: List<Slot<T>> = [],
   vacant: List<u32> = [],
   pub readonly history: History = proof_only([]),
 }
   claim @slots.size <= capacity
-  claim every slot in @slots { slot.generation <= last_generation }
+  claim every slot in @slots { slot.generation <= last_generation and slot.run <= @run }
   claim every index in @vacant {
     index < @slots.size
       and @slots[index].generation % 2 == 0
@@ -35,7 +45,7 @@ pub type Slots<T: Plain> {
   claim every index, slot in @slots { slot.is_taken() or @vacant.has(u32(index)) }
 
 pub fn Slots.new() -> Slots<T> {
-  claim result.extent() == 0 and result.count() == 0
+  claim result.extent() == 0 and result.count() == 0 and result.run == 0
   claim every index: Index<T> { result.generation(index) == 0 }
 
   Slots {}
@@ -56,9 +66,9 @@ pub fn Slots.insert(edit self, value: T) -> Index<T>? {
   if @vacant.is_empty() and @slots.size >= capacity { return none }
   index = @vacant.pop() else u32(@slots.size)
   if index == @slots.size {
-    @slots.push(Slot { generation: 1, value })
+    @slots.push(Slot { generation: 1, run: @run, value })
   } else {
-    @slots[index] = Slot { generation: @slots[index].generation + 1, value }
+    @slots[index] = Slot { generation: @slots[index].generation + 1, run: @run, value }
   }
 
   @history = proof_only(@history + [index])
@@ -118,7 +128,8 @@ pub fn Slots.handle(self, index: Index<T>) -> Handle<T> {
   claim never panics
   claim result.index == index and @finds(result)
 
-  Handle { index, generation: @slots[u32(index)].generation }
+  slot = @slots[u32(index)]
+  Handle { index, generation: slot.generation, run: slot.run }
 }
 
 // Returns the slot that a handle refers to, unless it has been emptied since.
@@ -127,7 +138,7 @@ pub fn Slots.find(self, handle: Handle<T>) -> Index<T>? {
   claim result == if @finds(handle) { some(handle.index) } else { none }
 
   slot = try @slots.get(u32(handle.index))
-  if slot.generation == handle.generation { handle.index } else { none }
+  if slot.generation == handle.generation and slot.run == handle.run { handle.index } else { none }
 }
 
 // The number of slots that have ever been used.
@@ -150,6 +161,11 @@ pub spec fn Slots.generation(self, index: Index<T>) -> Int {
   if u32(index) < @slots.size { @slots[u32(index)].generation } else { 0 }
 }
 
+// The run in which a slot was filled. A vacant one can only be filled in this run.
+pub spec fn Slots.run_of(self, index: Index<T>) -> u32 {
+  if @has(index) { @slots[u32(index)].run } else { @run }
+}
+
 pub spec fn Slots.has(self, index: Index<T>) -> Bool { @generation(index) % 2 == 1 }
 
 pub spec fn Slots.get(self, index: Index<T>) -> T? {
@@ -157,20 +173,22 @@ pub spec fn Slots.get(self, index: Index<T>) -> T? {
 }
 
 pub spec fn Slots.finds(self, handle: Handle<T>) -> Bool {
-  @generation(handle.index) == handle.generation
+  @generation(handle.index) == handle.generation and @run_of(handle.index) == handle.run
 }
 
 pub spec fn Slots.sum(self, amount: fn(T) -> Int) -> Int { @slots.sum(slot => amount(slot.value)) }
 
-// Whether a handle's slot has been emptied since the handle was given out.
+// Whether a handle finds nothing and never will, because its slot has been emptied since it was
+// given out, or because it's from another run.
 pub spec fn Slots.has_spent(self, handle: Handle<T>) -> Bool {
-  @generation(handle.index) > handle.generation
+  not @finds(handle) and (@generation(handle.index) > handle.generation or handle.run != @run)
 }
 
 // Whether the same slots are in use as before, under the same handles.
 pub spec fn Slots.has_handles_of(self, before: Slots<T>) -> Bool {
   @extent() == before.extent()
     and @count() == before.count()
+    and @has_runs_of(before)
     and every index: Index<T> { @generation(index) == before.generation(index) }
 }
 
@@ -191,14 +209,14 @@ pub spec fn Slots.has_removed(self, before: Slots<T>, index: Index<T>) -> Bool {
 
 // Whether the only change is that some slots have been emptied.
 pub spec fn Slots.has_only_lost(self, before: Slots<T>) -> Bool {
-  @extent() == before.extent() and every index: Index<T> {
+  @extent() == before.extent() and @has_runs_of(before) and every index: Index<T> {
     @generation(index) == before.generation(index) + Int(before.has(index) and not @has(index))
   }
 }
 
 // Whether one slot has moved on to its next generation, and no other has.
 pub spec fn Slots.steps_on(self, before: Slots<T>, index: Index<T>) -> Bool {
-  every other: Index<T> {
+  @has_runs_of(before) and every other: Index<T> {
     @generation(other) == before.generation(other) + Int(other == index)
   }
 }
@@ -208,5 +226,13 @@ pub spec fn Slots.has_other_values_of(self, before: Slots<T>, index: Index<T>) -
 }
 
 pub spec fn Slots.is_no_younger_than(self, before: Slots<T>) -> Bool {
-  every index: Index<T> { @generation(index) >= before.generation(index) }
+  @has_runs_of(before) and every index: Index<T> { @generation(index) >= before.generation(index) }
+}
+
+// Whether it's the same run, and that's the run of every slot that has moved on since.
+pub spec fn Slots.has_runs_of(self, before: Slots<T>) -> Bool {
+  @run == before.run and every index: Index<T> {
+    @run_of(index)
+      == if @generation(index) == before.generation(index) { before.run_of(index) } else { @run }
+  }
 }

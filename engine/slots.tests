@@ -14,7 +14,7 @@ test "an old handle doesn't find the value that takes its slot" {
 
 test "a slot is retired before its generation can wrap around" {
   var slots = Slots<Int> {
-    slots: [Slot { generation: last_generation - 2, value: 0 }],
+    slots: [Slot { generation: last_generation - 2, run: 0, value: 0 }],
     vacant: [0],
   }
 
@@ -22,4 +22,11 @@ test "a slot is retired before its generation can wrap around" {
   expect u32(last_use) == 0
   slots.remove(last_use)
   expect u32(slots.must_insert(2)) == 1
+}
+
+test "a handle doesn't find what another run put in its slot" {
+  var lost = Slots<Int> { run: 1 }, slots = Slots<Int> { run: 2 }
+  (stale, fresh) = (lost.handle(lost.must_insert(1)), slots.handle(slots.must_insert(2)))
+  expect stale.index == fresh.index and stale.generation == fresh.generation
+  expect stale != fresh and slots.find(stale) is none and lost.find(fresh) is none
 }
