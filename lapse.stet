@@ -3,13 +3,14 @@
 
 pub module
 
-part laws, rules
+part ids, laws, rules
 
 import time { Date }
 import ./engine/dates { Dates, Expired }
 import ./engine/days { Day }
 import ./engine/graph { LinkIndex, NodeIndex }
 import ./engine/slots
+import ./formats/id_text
 
 // Either Expiry.through(date), which includes that date, or Expiry.indefinite(). Expiries are
 // ordered by how long they last, so `<`, `max` and `sorted` work on them.

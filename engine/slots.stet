@@ -16,6 +16,11 @@ pub type Handle<T> {
 
 pub Handle is Equal
 
+// Returns none if no slot could have given out such a handle.
+pub fn Handle.of(index: Index<T>, generation: u32, run: u32) -> Handle<T>? {
+  if generation % 2 == 1 { Handle { index, generation, run } } else { none }
+}
+
 // The generation is odd while the slot is in use, and even while it's vacant. The run is the one
 // in which it was last filled.
 type Slot<T: Plain> { generation: u32, run: u32, value: T }
