@@ -1,6 +1,6 @@
 // Nodes and the links between them. Each link is in two doubly linked lists, its source's outgoing
 // and its target's incoming, so adding or removing one takes constant time and no node owns memory.
-part proofs/graph
+part ages, proofs/graph
 
 import ./days { Day, forever, unreached }
 import ./lists { Place, are_linked, is_from, makes_newest, recency }

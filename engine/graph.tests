@@ -16,7 +16,11 @@ test "each node lists exactly its own links, even with loops and duplicates" (st
       }
     }
 
+    newest_first = graph.links_oldest_first().reversed()
+    expect newest_first.size == model.size
     for node in nodes {
+      expect graph.outgoing(node) == newest_first.filter(link => graph.link(link).source == node)
+      expect graph.incoming(node) == newest_first.filter(link => graph.link(link).target == node)
       expect graph.outgoing(node) == model.filter(it => it.source == node).map(it => it.index)
       expect graph.incoming(node) == model.filter(it => it.target == node).map(it => it.index)
     }

@@ -101,6 +101,9 @@ pub fn Slots.is_in_use(self, index: Index<T>) -> Bool {
   @slots.get(u32(index)) is some(slot) and slot.generation % 2 == 1
 }
 
+// The number of slots that have ever been used.
+pub fn Slots.extent(self) -> Int { @slots.size }
+
 // Lists the slots that are in use.
 pub fn Slots.in_use(self) -> List<Index<T>> {
   claim never panics
@@ -145,9 +148,6 @@ pub fn Slots.find(self, handle: Handle<T>) -> Index<T>? {
   slot = try @slots.get(u32(handle.index))
   if slot.generation == handle.generation and slot.run == handle.run { handle.index } else { none }
 }
-
-// The number of slots that have ever been used.
-pub spec fn Slots.extent(self) -> Int { @slots.size }
 
 // The number of slots in use.
 pub spec fn Slots.count(self) -> Int { @slots.count(slot => slot.generation % 2 == 1) }
