@@ -3,7 +3,7 @@
 
 pub module
 
-part ids, laws, rules
+part ids, laws, rules, saving
 
 import time { Date }
 import ./engine/dates { Dates, Expired }
@@ -11,6 +11,7 @@ import ./engine/days { Day }
 import ./engine/graph { LinkIndex, NodeIndex }
 import ./engine/slots
 import ./formats/id_text
+import ./formats/snapshot { Snapshot }
 
 // Either Expiry.through(date), which includes that date, or Expiry.indefinite(). Expiries are
 // ordered by how long they last, so `<`, `max` and `sorted` work on them.

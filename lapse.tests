@@ -195,3 +195,33 @@ test "an object shows its best chain, and not its shortest" {
   expect store.chain(receipt) == Chain { open_case: appeal, links }
   expect store.chain(appeal) == Chain { open_case: appeal, links: [] }
 }
+
+test "a save has each object and link at its slot, and the links' order" {
+  var store = new_store()
+  (_, audit) = (store.add("draft"), store.add_case("audit"))
+  first = store.link(audit, audit, through(10))
+  store.link(audit, audit, through(11))
+  store.unlink(first)
+  store.link(audit, audit, Expiry.indefinite())
+  expect store.free_before(9) == ["draft"]
+
+  link = snapshot.Link {
+    run: 0,
+    generation: 1,
+    source: 1,
+    target: 1,
+    expiry: days.from_date(january(11)),
+  }
+
+  expect snapshot.read(store.save(text => copy text.bytes)) == Snapshot {
+    store_number: 1,
+    run: 0,
+    today: days.from_date(january(9)),
+    objects: [
+      none,
+      snapshot.Object { run: 0, generation: 1, is_open_case: true, value: copy "audit".bytes },
+    ],
+    links: [snapshot.Link { ..link, generation: 3, expiry: days.forever }, link],
+    link_order: [1, 0],
+  }
+}

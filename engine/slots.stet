@@ -12,13 +12,13 @@ pub type Handle<T> {
   pub readonly generation: u32,
   pub readonly run: u32,
 }
-  claim @generation % 2 == 1
+  claim is_used_in(@generation)
 
 pub Handle is Equal
 
 // Returns none if no slot could have given out such a handle.
 pub fn Handle.of(index: Index<T>, generation: u32, run: u32) -> Handle<T>? {
-  if generation % 2 == 1 { Handle { index, generation, run } } else { none }
+  if is_used_in(generation) { Handle { index, generation, run } } else { none }
 }
 
 // The generation is odd while the slot is in use, and even while it's vacant. The run is the one
@@ -28,6 +28,9 @@ type Slot<T: Plain> { generation: u32, run: u32, value: T }
 // A slot that reaches this generation is never used again, since starting over would revive its old
 // handles.
 const last_generation: u32 = 0xffff_fffe
+
+// Whether a slot can be in use in this generation.
+pub fn is_used_in(generation: u32) -> Bool { generation % 2 == 1 and generation < last_generation }
 
 // The largest index is never given out, so that it can mean "none".
 pub const capacity = 0xffff_ffff
