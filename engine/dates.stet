@@ -37,6 +37,37 @@ pub fn Dates.new(today: DatedDay) -> Dates {
   Dates { graph: Graph.new(), nodes_due: Calendar.new(today), links_due: Calendar.new(today) }
 }
 
+// Works out all the days of a graph in which nothing is reached yet. The cases are opened together,
+// so each node is settled once. Opening them one at a time could move every day again for each.
+pub fn Dates.of(take graph: Graph, today: DatedDay, cases: [NodeIndex]) -> Dates {
+  proved require every node: NodeIndex {
+    graph.day(node) == unreached and graph.keeper(node) == no_link
+  }
+
+  proved require every link: LinkIndex {
+    if graph.has_link(link) { is_current(graph.expiry(link), today) }
+  }
+
+  proved require (every node in cases { graph.has_node(node) }) and cases.all_distinct(node => node)
+  claim never panics except [shifted]
+  claim terminates
+  claim result.is_valid() and result.today() == today and result.graph.has_shape_of(graph)
+  claim every node: NodeIndex { is_open(result.graph, node) == cases.has(node) }
+
+  var nodes_due = Calendar.new(today), links_due = Calendar.new(today)
+  for node in graph.nodes.in_use() { nodes_due.file(u32(node), today) }
+  for link in graph.links.in_use() { links_due.file(u32(link), graph.link(link).expiry) }
+
+  var dates = Dates { graph, nodes_due, links_due }
+  for node in cases { dates.settle(node, forever, no_link, rank: 0) }
+  dates.spread()
+
+  // The queues may have held most of the graph, which is more than an update is likely to need.
+  dates.offers = Offers.new()
+  dates.settled = Deque()
+  dates
+}
+
 pub fn Dates.today(self) -> DatedDay { @nodes_due.today }
 
 pub fn Dates.is_open_case(self, node: NodeIndex) -> Bool {

@@ -156,3 +156,25 @@ test "keepers and ranks stay in order through any changes" (seed: u32) {
     expect nodes.all(node => dates.is_rightly_kept(node))
   }
 }
+
+test "a graph that's put back has all its days worked out at once" (seed: u32) {
+  var rng = random.new(seed), graph = Graph.holding(1, [true; 10], [true; 20])
+  nodes = List.filled_by(10, index => NodeIndex(index))
+  for node in nodes {
+    graph.put_back_node(Handle.of(node, 1, 0) else panic("1 is odd"))
+  }
+
+  var links = List.filled_by(20, index => LinkIndex(index))
+  rng.shuffle(edit links)
+  for link in links {
+    (a, b) = (nodes[rng.below(nodes.size)], nodes[rng.below(nodes.size)])
+    expiry = if rng.chance(0.5) { forever } else { Day(rng.between(1, 3)) }
+    graph.put_back_link(Handle.of(link, 1, 0) else panic("1 is odd"), a, b, expiry)
+  }
+
+  cases = nodes[..rng.below(4)]
+  dates = Dates.of(graph, 1, cases)
+  expect nodes.filter(node => dates.is_open_case(node)) == cases
+  expect links.all(link => dates.is_respected(link))
+  expect nodes.all(node => dates.is_rightly_kept(node))
+}

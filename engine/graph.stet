@@ -4,7 +4,7 @@ part ages, proofs/graph
 
 import ./days { Day, forever, unreached }
 import ./lists { Place, are_linked, is_from, makes_newest, recency }
-import ./slots { Index, Slots }
+import ./slots { Handle, Index, Slots }
 
 pub type NodeIndex = Index<Node>
 pub type LinkIndex = Index<Link>
@@ -47,6 +47,26 @@ pub fn Graph.new() -> Graph {
   claim every link: LinkIndex { not result.has_link(link) }
 
   Graph { nodes: Slots.new(), links: Slots.new() }
+}
+
+// Makes an empty graph for a new run, which holds these slots for what a save will put back.
+pub fn Graph.holding(run: u32, nodes: [Bool], links: [Bool]) -> Graph {
+  proved require nodes.size <= slots.capacity and links.size <= slots.capacity
+  claim never panics
+  claim terminates
+  claim result.nodes.run == run and result.links.run == run and result.nodes.extent() == nodes.size
+  claim every node: NodeIndex {
+    not result.has_node(node) and result.nodes.is_held(node) == (nodes.get(Int(node)) == true)
+  }
+
+  claim every link: LinkIndex {
+    not result.has_link(link) and result.links.is_held(link) == (links.get(Int(link)) == true)
+  }
+
+  Graph {
+    nodes: Slots.holding(run, nodes, Node {}),
+    links: Slots.holding(run, links, Link { source: 0, target: 0, expiry: unreached }),
+  }
 }
 
 pub inline fn Graph.node(self, index: NodeIndex) -> read Node {
@@ -117,6 +137,16 @@ pub fn Graph.add_node(edit self) -> NodeIndex? {
   @nodes.insert(Node {})
 }
 
+// Puts back a node from a save. Like a new one, it's unreached.
+pub fn Graph.put_back_node(edit self, handle: Handle<Node>) {
+  proved require @nodes.is_held(handle.index) and handle.run <= @nodes.run
+  claim never panics
+  claim identical(@links, old @links) and @nodes.has_put_back(old @nodes, handle)
+  claim every node: NodeIndex { @has_same_node(old self, node) }
+
+  @nodes.put_back(handle, Node {})
+}
+
 pub fn Graph.remove_node(edit self, index: NodeIndex) {
   proved require @has_node(index)
   proved require every link: LinkIndex { not @leaves(link, index) and not @enters(link, index) }
@@ -142,48 +172,91 @@ pub fn Graph.add_link(edit self, source: NodeIndex, target: NodeIndex, expiry: D
       and every other: LinkIndex { other == index or @has_same_link(old self, other) }
   }
 
-  next_out = @nodes.at(source).first_out
-  next_in = @nodes.at(target).first_in
-  index = try @links.insert(Link { source, target, expiry, next_out, next_in })
-  spec inserted = @links
-  prove link_in(inserted, index) == Link { source, target, expiry, next_out, next_in }
-  prove every link: LinkIndex {
-    link == index or link_in(inserted, link) == link_in(old @links, link)
+  index = try @links.insert(@newest_link(source, target, expiry))
+  splice_in(edit @nodes, edit @links, index, proof_only(old self))
+  index
+}
+
+// Puts back a link from a save, as the newest.
+pub fn Graph.put_back_link(
+  edit self,
+  handle: Handle<Link>,
+  source: NodeIndex,
+  target: NodeIndex,
+  expiry: Day,
+) {
+  spec index = handle.index
+
+  proved require @has_node(source) and @has_node(target)
+  proved require @links.is_held(index) and handle.run <= @links.run
+  claim never panics
+  claim @has_nodes_of(old self) and @links.has_put_back(old @links, handle)
+  claim @source(index) == source and @target(index) == target and @expiry(index) == expiry
+  claim every other: LinkIndex { other == index or @has_same_link(old self, other) }
+
+  @links.put_back(handle, @newest_link(source, target, expiry))
+  splice_in(edit @nodes, edit @links, handle.index, proof_only(old self))
+}
+
+// A link that's ready to go at the front of its two lists.
+inline fn Graph.newest_link(self, source: NodeIndex, target: NodeIndex, expiry: Day) -> Link {
+  proved require @has_node(source) and @has_node(target)
+
+  Link {
+    source,
+    target,
+    expiry,
+    next_out: @nodes.at(source).first_out,
+    next_in: @nodes.at(target).first_in,
   }
+}
 
-  prove next_out == node_in(old @nodes, source).first_out
-    and next_in == node_in(old @nodes, target).first_in
-  prove (next_out == no_link or (old @links).has(next_out))
-    and (next_in == no_link or (old @links).has(next_in))
+// Makes a link that has just been stored the first of its source's list and its target's.
+inline fn splice_in(
+  edit nodes: Slots<Node>,
+  edit links: Slots<Link>,
+  index: LinkIndex,
+  before: ProofOnly<Graph>,
+) {
+  proved require identical(nodes, before.nodes) and is_stored(before, links, index)
+  claim never panics
+  claim nodes.has_handles_of(old nodes) and links.has_handles_of(old links)
+  claim is_spliced_in(before, nodes, links, index)
+    and link_in(links, index) == link_in(old links, index)
+  claim has_lists(nodes, links, :outgoing) and has_lists(nodes, links, :incoming)
 
-  @nodes.at(source).first_out = index
-  @nodes.at(target).first_in = index
-  prove @nodes.has_handles_of(old @nodes)
+  Link { source, target, next_out, next_in, .. } = links.at(index)
+  prove next_out == node_in(old nodes, source).first_out
+    and next_in == node_in(old nodes, target).first_in
+  prove (next_out == no_link or before.links.has(next_out))
+    and (next_in == no_link or before.links.has(next_in))
+
+  nodes.at(source).first_out = index
+  nodes.at(target).first_in = index
+  prove nodes.has_handles_of(old nodes)
   prove every node: NodeIndex {
-    was = node_in(old @nodes, node)
+    was = node_in(old nodes, node)
     first_out = if node == source { index } else { was.first_out }
     first_in = if node == target { index } else { was.first_in }
-    node_in(@nodes, node) == Node { ..was, first_out, first_in }
+    node_in(nodes, node) == Node { ..was, first_out, first_in }
   }
 
-  if next_out != no_link { @links.at(next_out).previous_out = index }
-  if next_in != no_link { @links.at(next_in).previous_in = index }
-  prove @links.has_handles_of(inserted)
+  if next_out != no_link { links.at(next_out).previous_out = index }
+  if next_in != no_link { links.at(next_in).previous_in = index }
+  prove links.has_handles_of(old links)
   prove every link: LinkIndex {
-    was = link_in(inserted, link)
+    was = link_in(old links, link)
     previous_out = if link == next_out { index } else { was.previous_out }
     previous_in = if link == next_in { index } else { was.previous_in }
-    link == no_link or link_in(@links, link) == Link { ..was, previous_out, previous_in }
+    link == no_link or link_in(links, link) == Link { ..was, previous_out, previous_in }
   }
 
   // The steps above add up to a splice, which keeps the source's list and the target's.
   proof {
-    prove is_spliced_in(old self, @nodes, @links, index)
-    splicing_in_keeps_lists(old self, @nodes, @links, index, :outgoing)
-    splicing_in_keeps_lists(old self, @nodes, @links, index, :incoming)
+    prove is_spliced_in(before, nodes, links, index)
+    splicing_in_keeps_lists(before, nodes, links, index, :outgoing)
+    splicing_in_keeps_lists(before, nodes, links, index, :incoming)
   }
-
-  index
 }
 
 pub fn Graph.remove_link(edit self, index: LinkIndex) {

@@ -59,6 +59,41 @@ pub fn Slots.new() -> Slots<T> {
   Slots {}
 }
 
+// Makes the storage for a new run. The slots that a save has something for are *held* until
+// `put_back` fills them. The rest are vacant, and can start over, since no old handle names this
+// run.
+pub fn Slots.holding(run: u32, is_held: [Bool], blank: T) -> Slots<T> {
+  proved require is_held.size <= capacity
+  claim never panics
+  claim terminates
+  claim result.run == run and result.extent() == is_held.size and result.count() == 0
+  claim every index: Index<T> {
+    not result.has(index) and result.is_held(index) == (is_held.get(Int(index)) == true)
+  }
+
+  var slots = List<Slot<T>>(), vacant = List<u32>()
+  slots.reserve(is_held.size)
+  for index, held in is_held {
+    slots.push(Slot { generation: if held { last_generation } else { 0 }, run, value: blank })
+    if not held { vacant.push(u32(index)) }
+  }
+
+  Slots { run, slots, vacant }
+}
+
+// Stores a value under the handle that it had in an earlier run.
+pub fn Slots.put_back(edit self, handle: Handle<T>, value: T) {
+  proved require @is_held(handle.index) and handle.run <= @run
+  claim never panics
+  claim @has_put_back(old self, handle)
+    and identical(@get(handle.index), some(value))
+    and @has_other_values_of(old self, handle.index)
+    and makes_newest(old @history, @history, u32(handle.index))
+
+  @slots[u32(handle.index)] = Slot { generation: handle.generation, run: handle.run, value }
+  @history = proof_only(@history + [u32(handle.index)])
+}
+
 // Stores a value, or returns none if every slot is taken.
 pub fn Slots.insert(edit self, value: T) -> Index<T>? {
   claim never panics
@@ -176,6 +211,9 @@ pub spec fn Slots.run_of(self, index: Index<T>) -> u32 {
 
 pub spec fn Slots.has(self, index: Index<T>) -> Bool { @generation(index) % 2 == 1 }
 
+// A slot that's held looks like one that has been used too often, so nothing else can take it.
+pub spec fn Slots.is_held(self, index: Index<T>) -> Bool { @generation(index) == last_generation }
+
 pub spec fn Slots.get(self, index: Index<T>) -> T? {
   if @has(index) { @slots[u32(index)].value } else { none }
 }
@@ -206,6 +244,19 @@ pub spec fn Slots.has_added(self, before: Slots<T>, index: Index<T>) -> Bool {
     and @count() == before.count() + 1
     and Int(index) <= before.extent()
     and @extent() == max(before.extent(), Int(index) + 1)
+}
+
+pub spec fn Slots.has_put_back(self, before: Slots<T>, handle: Handle<T>) -> Bool {
+  not before.has(handle.index)
+    and @finds(handle)
+    and @run == before.run
+    and @count() == before.count() + 1
+    and @extent() == before.extent()
+    and every other: Index<T> {
+      other == handle.index
+        or (@generation(other) == before.generation(other)
+          and @run_of(other) == before.run_of(other))
+    }
 }
 
 pub spec fn Slots.has_removed(self, before: Slots<T>, index: Index<T>) -> Bool {

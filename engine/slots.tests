@@ -30,3 +30,17 @@ test "a handle doesn't find what another run put in its slot" {
   expect stale.index == fresh.index and stale.generation == fresh.generation
   expect stale != fresh and slots.find(stale) is none and lost.find(fresh) is none
 }
+
+test "a held slot is kept for its old handle, and the others are reused" {
+  var slots = Slots<Int>.holding(5, [false, true, false], 0)
+  taken = List.filled_by(3, _ => u32(slots.must_insert(1)))
+  expect taken.sorted() == [0, 2, 3]
+
+  saved = Handle<Int> { index: 1, generation: 7, run: 2 }
+  expect slots.find(saved) is none
+  slots.put_back(saved, 9)
+  expect slots.find(saved) == saved.index and slots.at(saved.index) == 9
+
+  slots.remove(saved.index)
+  expect slots.handle(slots.must_insert(1)) == Handle<Int> { index: 1, generation: 9, run: 5 }
+}

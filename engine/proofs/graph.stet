@@ -26,6 +26,28 @@ spec fn Link.place(self, side: Side) -> Place {
   }
 }
 
+// Whether these are the graph's links and one more, which is ready to go at the front of its lists.
+spec fn is_newest(before: Graph, links: Slots<Link>, index: LinkIndex) -> Bool {
+  new = link_in(links, index)
+  not before.has_link(index)
+    and (every link: LinkIndex { links.has(link) == (link == index or before.has_link(link)) })
+    and makes_newest(before.links.history, links.history, u32(index))
+    and index != no_link
+    and before.has_node(new.source)
+    and before.has_node(new.target)
+    and new.previous_out == no_link
+    and new.previous_in == no_link
+    and new.next_out == node_in(before.nodes, new.source).first_out
+    and new.next_in == node_in(before.nodes, new.target).first_in
+}
+
+// Whether that link has only been stored, and no other has changed yet.
+spec fn is_stored(before: Graph, links: Slots<Link>, index: LinkIndex) -> Bool {
+  is_newest(before, links, index) and every link: LinkIndex {
+    link == index or link_in(links, link) == link_in(before.links, link)
+  }
+}
+
 // These two say exactly what adding and removing a link write.
 
 spec fn is_spliced_in(
@@ -35,13 +57,7 @@ spec fn is_spliced_in(
   index: LinkIndex,
 ) -> Bool {
   new = link_in(links, index)
-  links.has_added(before.links, index)
-    and makes_newest(before.links.history, links.history, u32(index))
-    and index != no_link
-    and new.previous_out == no_link
-    and new.previous_in == no_link
-    and new.next_out == node_in(before.nodes, new.source).first_out
-    and new.next_in == node_in(before.nodes, new.target).first_in
+  is_newest(before, links, index)
     and (every node: NodeIndex {
       was = node_in(before.nodes, node)
       first_out = if node == new.source { index } else { was.first_out }
