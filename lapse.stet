@@ -8,7 +8,7 @@ part ids, laws, rules, saving
 import time { Date }
 import ./engine/dates { Dates, Expired }
 import ./engine/days { Day }
-import ./engine/graph { LinkIndex, NodeIndex }
+import ./engine/graph { Graph, LinkIndex, NodeIndex }
 import ./engine/slots
 import ./formats/id_text
 import ./formats/snapshot { Snapshot }

@@ -6,6 +6,12 @@ pub fn date(text: Str) -> Date { Date.parse(text) else panic("{text} isn't a dat
 
 pub fn through(text: Str) -> Expiry { Expiry.through(date(text)) }
 
+pub fn save(store: Collector<Text>) -> List<u8> { store.save(text => copy text.bytes) }
+
+pub fn load(bytes: [u8], run_number: u32) -> Collector<Text> {
+  Collector<Text>.load(bytes, run_number, value => value.utf8())
+}
+
 pub data Audit {
   store: Collector<Text>,
   audit: ObjectId,
