@@ -296,3 +296,46 @@ test "a long run among much shared objects leaves the dates that tracing finds" 
     pair.take_step(pair.random_step(edit rng, 4))
   }
 }
+
+// A save, and what the model held when it was made.
+type Save { bytes: List<u8>, model: Model }
+
+fn Pair.save(self) -> Save {
+  Save { bytes: @real.save(object => copy "{object}".bytes), model: @model }
+}
+
+// The pair keeps every id that it has seen, so `compare` also tries those that the save never knew,
+// and a new id has to differ from them all.
+fn Pair.load(edit self, save: Save, run_number: u32) {
+  @real = Collector<Int>.load(save.bytes, run_number, value => value.to_int())
+  @model = save.model
+  @compare()
+}
+
+type Event = step(Step) | save | load(Pick)
+
+test "an id finds what it was given out for or nothing, whichever save is loaded" (
+  events: List<Event>,
+) {
+  var pair = Pair.with_objects(4)
+  var saves: List<Save> = [pair.save()]
+  for at, event in events {
+    match event {
+      :step(step) => pair.take_step(step)
+      :save => saves.push(pair.save())
+      :load(pick) => pair.load(saves[picked(pick, saves.size)], u32(at + 1))
+    }
+  }
+}
+
+test "a long run with restarts and crashes leaves the dates that tracing finds" {
+  var rng = random.new(each(0..10)), pair = Pair {}
+  size = each(5, 20)
+  var saves = List<Save>()
+  for run_number in 1..=20 {
+    for _ in 0..20 { pair.take_step(pair.random_step(edit rng, size)) }
+    saves.push(pair.save())
+    behind = if rng.chance(0.3) { rng.below(3) } else { 0 }
+    pair.load(saves[picked(behind, saves.size)], u32(run_number))
+  }
+}

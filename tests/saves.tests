@@ -153,3 +153,12 @@ test "a refused load says why" {
     == "the run number has to be greater than the save's, which is 7"
   expect "{LoadRefusal.rejected_value}" == "the reader rejected a value in the save"
 }
+
+test "an id from a later run finds nothing in an earlier one" {
+  behind = save(Audit.new().store)
+  var later = load(behind, 5), earlier = load(behind, 3)
+  (appeal, inquiry) = (later.add_case("appeal"), earlier.add_case("inquiry"))
+  for store in [earlier, load(save(earlier), 4), load(save(earlier), 6)] {
+    expect not store.has(appeal) and store.has(inquiry)
+  }
+}
