@@ -222,3 +222,46 @@ spec fn has_moved<T: Owned>(
         or any i in 0..freed.size { Int(expired[i].handle.index) == index }
     }
 }
+
+// Saves
+
+// Whether a snapshot has this store's number and today, and just its objects, cases and links.
+spec fn Collector.is_described_by(self, saved: Snapshot) -> Bool {
+  graph = @dates.graph
+  saved.store_number == @store_number
+    and saved.today == @dates.today()
+    and saved.objects.size == @values.size
+    and (every node: NodeIndex {
+      is_saved_node(graph, saved, node)
+        and dates.is_open(graph, node) == (saved.object(u32(node))?.is_open_case == true)
+    })
+    and every link: LinkIndex { is_saved_link(graph, saved, link) }
+}
+
+// Whether a slot is vacant in both, or in use under the same id.
+spec fn is_saved_node(graph: Graph, saved: Snapshot, node: NodeIndex) -> Bool {
+  object = saved.object(u32(node)) else return not graph.has_node(node)
+  graph.has_node(node)
+    and graph.nodes.generation(node) == object.generation
+    and graph.nodes.run_of(node) == object.run
+}
+
+spec fn is_saved_link(graph: Graph, saved: Snapshot, index: LinkIndex) -> Bool {
+  link = saved.link(u32(index)) else return not graph.has_link(index)
+  graph.has_link(index)
+    and graph.links.generation(index) == link.generation
+    and graph.links.run_of(index) == link.run
+    and graph.source(index) == NodeIndex(link.source)
+    and graph.target(index) == NodeIndex(link.target)
+    and graph.expiry(index) == link.expiry
+}
+
+// Whether there's a value for each of a snapshot's objects, and no others.
+spec fn has_slots_of<T: Owned>(values: [T?], saved: Snapshot) -> Bool {
+  values.size == saved.objects.size
+    and every i, value in values { (value is none) == (saved.objects[i] is none) }
+}
+
+spec fn has_only_filled<T: Plain>(after: slots.Slots<T>, before: slots.Slots<T>) -> Bool {
+  after.run == before.run and after.extent() == before.extent()
+}

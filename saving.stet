@@ -61,22 +61,54 @@ fn Collector.saved_link(self, index: LinkIndex) -> snapshot.Link? {
 // from the second. The save's number plus one isn't safe, since a save may be loaded twice.
 pub fn Collector.load(save: [u8], run_number: u32, read: fn([u8]) -> T?) -> Collector<T>
     fails LoadRefusal {
+  claim never panics except [dates.shifted]
+  claim terminates
+  claim if succeeds { result.run_number() == run_number }
+
   saved = snapshot.read(save) else fail :damaged
   if run_number <= saved.run { fail :stale_run(saved.run) }
+  values = read_values(saved, read) else fail :rejected_value
+  Collector.restore(saved, run_number, values)
+}
+
+fn read_values<T: Owned>(saved: Snapshot, read: fn([u8]) -> T?) -> List<T?>? {
+  claim never panics
+  claim terminates
+  claim if result is some(values) { has_slots_of(values, saved) }
 
   var values = List<T?>()
   values.reserve(saved.objects.size)
-  for slot in saved.objects {
-    if slot is some(object) {
-      values.push(read(object.value) else fail :rejected_value)
-    } else {
-      values.push(none)
-    }
+  for at, slot in saved.objects {
+    invariant values.size == at
+    invariant every i, value in values { (value is none) == (saved.objects[i] is none) }
+
+    if slot is some(object) { values.push(try read(object.value)) } else { values.push(none) }
   }
 
-  restored = restore_graph(saved, run_number)
+  values
+}
+
+fn Collector.restore(saved: Snapshot, run_number: u32, take values: List<T?>) -> Collector<T> {
+  proved require saved.is_sound() and run_number > saved.run and has_slots_of(values, saved)
+  claim never panics except [dates.shifted]
+  claim terminates
+  claim result.is_described_by(saved) and result.run_number() == run_number
+  claim identical(result.values, values)
+
+  var restored = Graph.holding(
+    run_number,
+    nodes: saved.objects.map(slot => slot is not none),
+    links: saved.links.map(slot => slot is not none),
+  )
+
+  put_back_nodes(edit restored, saved)
+  put_back_links(edit restored, saved)
   nodes = restored.nodes.in_use()
   cases = nodes.filter(node => saved.objects[Int(node)]?.is_open_case == true)
+  prove every node: NodeIndex {
+    cases.has(node) == (saved.object(u32(node))?.is_open_case == true)
+  }
+
   Collector {
     store_number: saved.store_number,
     dates: Dates.of(restored, saved.today, cases),
@@ -85,25 +117,69 @@ pub fn Collector.load(save: [u8], run_number: u32, read: fn([u8]) -> T?) -> Coll
   }
 }
 
-fn restore_graph(saved: Snapshot, run: u32) -> Graph {
-  var restored = Graph.holding(
-    run,
-    nodes: saved.objects.map(slot => slot is not none),
-    links: saved.links.map(slot => slot is not none),
-  )
-
-  for index, slot in saved.objects {
-    object = slot else continue
-    restored.put_back_node(
-      slots.Handle.of(NodeIndex(index), object.generation, object.run) else never
-    )
+fn put_back_nodes(edit restored: Graph, saved: Snapshot) {
+  proved require saved.is_sound() and restored.nodes.run > saved.run
+  proved require every node: NodeIndex {
+    not restored.has_node(node)
+      and restored.nodes.is_held(node) == (saved.object(u32(node)) is not none)
   }
 
-  for index in saved.link_order {
+  claim never panics
+  claim terminates
+  claim identical(restored.links, old restored.links)
+    and has_only_filled(restored.nodes, old restored.nodes)
+  claim every node: NodeIndex {
+    is_saved_node(restored, saved, node) and restored.has_same_node(old restored, node)
+  }
+
+  for index, slot in saved.objects {
+    invariant identical(restored.links, old restored.links)
+      and has_only_filled(restored.nodes, old restored.nodes)
+    invariant every node: NodeIndex {
+      restored.has_same_node(old restored, node)
+        and if Int(node) < index {
+          is_saved_node(restored, saved, node)
+        } else {
+          restored.nodes.generation(node) == (old restored.nodes).generation(node)
+        }
+    }
+
+    object = slot else continue
+    handle = slots.Handle.of(NodeIndex(index), object.generation, object.run) else never
+    restored.put_back_node(handle)
+  }
+}
+
+fn put_back_links(edit restored: Graph, saved: Snapshot) {
+  proved require saved.is_sound() and restored.links.run > saved.run
+  proved require every node: NodeIndex { is_saved_node(restored, saved, node) }
+  proved require every link: LinkIndex {
+    not restored.has_link(link)
+      and restored.links.is_held(link) == (saved.link(u32(link)) is not none)
+  }
+
+  claim never panics
+  claim terminates
+  claim restored.has_nodes_of(old restored) and has_only_filled(restored.links, old restored.links)
+  claim every link: LinkIndex { is_saved_link(restored, saved, link) }
+
+  for at, index in saved.link_order {
+    invariant restored.has_nodes_of(old restored)
+      and has_only_filled(restored.links, old restored.links)
+    invariant every i in 0..at {
+      is_saved_link(restored, saved, LinkIndex(saved.link_order[i]))
+    }
+
+    invariant every i in at..saved.link_order.size {
+      restored.links.is_held(LinkIndex(saved.link_order[i]))
+    }
+
+    invariant every link: LinkIndex {
+      if restored.has_link(link) { saved.link(u32(link)) is not none }
+    }
+
     link = saved.links[index] else never
     handle = slots.Handle.of(LinkIndex(index), link.generation, link.run) else never
     restored.put_back_link(handle, NodeIndex(link.source), NodeIndex(link.target), link.expiry)
   }
-
-  restored
 }

@@ -19,9 +19,23 @@ pub fn Graph.links_oldest_first(self) -> List<LinkIndex> {
 
   // Each of these is waiting for the one after it, which is older.
   var waiting = List<LinkIndex>()
-  for first in @links.in_use() {
+  links = @links.in_use()
+  for at, first in links {
+    invariant waiting.is_empty() and @marks(is_listed, order)
+    invariant every i in 0..at { is_listed[Int(links[i])] }
+
     if not is_listed[Int(first)] { waiting.push(first) }
     while waiting.last() is some(link) {
+      invariant @marks(is_listed, order)
+      invariant every i in 0..at { is_listed[Int(links[i])] }
+      invariant is_listed[Int(first)] or waiting.first() == first
+      invariant every each in waiting { @has_link(each) and not is_listed[Int(each)] }
+      invariant every j in 0..waiting.size {
+        every i in 0..j { @left_from(waiting[j]) < @left_from(waiting[i]) }
+      }
+
+      decreases (is_listed.count(listed => not listed), @left_from(waiting.last() else no_link))
+
       (next_out, next_in) = (@next_out(link), @next_in(link))
       if next_out != no_link and not is_listed[Int(next_out)] {
         waiting.push(next_out)
@@ -36,4 +50,14 @@ pub fn Graph.links_oldest_first(self) -> List<LinkIndex> {
   }
 
   order
+}
+
+// Whether `order` has some of the links, once each, and just their slots are marked.
+spec fn Graph.marks(self, is_listed: [Bool], order: [LinkIndex]) -> Bool {
+  is_listed.size == @links.extent()
+    and order.all_distinct(link => link)
+    and (every link in order { @has_link(link) and is_listed[Int(link)] })
+    and every link: LinkIndex {
+      if @has_link(link) and is_listed[Int(link)] { order.has(link) }
+    }
 }

@@ -54,18 +54,68 @@ pub fn Dates.of(take graph: Graph, today: DatedDay, cases: [NodeIndex]) -> Dates
   claim result.is_valid() and result.today() == today and result.graph.has_shape_of(graph)
   claim every node: NodeIndex { is_open(result.graph, node) == cases.has(node) }
 
-  var nodes_due = Calendar.new(today), links_due = Calendar.new(today)
-  for node in graph.nodes.in_use() { nodes_due.file(u32(node), today) }
-  for link in graph.links.in_use() { links_due.file(u32(link), graph.link(link).expiry) }
+  var dates = Dates.filing(graph, today)
+  spec filed = dates.graph
+  for at, node in cases {
+    invariant dates.graph.has_shape_of(filed) and dates.today() == today and dates.links_are_filed()
+    invariant every i, each in cases { dates.is_settled(each) == (i < at) }
+    invariant every each: NodeIndex {
+      dates.is_filed(each)
+        and dates.graph.keeper(each) == no_link
+        and dates.graph.day(each) == (if dates.is_settled(each) { forever } else { unreached })
+        and (cases.has(each) or not dates.is_settled(each))
+    }
 
-  var dates = Dates { graph, nodes_due, links_due }
-  for node in cases { dates.settle(node, forever, no_link, rank: 0) }
+    dates.settle(node, forever, no_link, rank: 0)
+  }
+
+  prove every link: LinkIndex { dates.is_handled(link) }
+  prove every each: NodeIndex {
+    not is_stranded(dates.graph, each) and is_ranked_at(dates.graph, each)
+  }
+
+  prove every each: NodeIndex { is_open(dates.graph, each) == cases.has(each) }
   dates.spread()
 
   // The queues may have held most of the graph, which is more than an update is likely to need.
   dates.offers = Offers.new()
   dates.settled = Deque()
   dates
+}
+
+// Files each link under its expiry, and each node under today.
+fn Dates.filing(take graph: Graph, today: DatedDay) -> Dates {
+  proved require every link: LinkIndex {
+    if graph.has_link(link) { is_current(graph.expiry(link), today) }
+  }
+
+  claim never panics
+  claim terminates
+  claim identical(result.graph, graph) and result.today() == today and result.links_are_filed()
+  claim result.is_idle() and result.shortlists.by_node.is_empty()
+  claim every node: NodeIndex {
+    result.nodes_due.due(u32(node)) == if graph.has_node(node) { today } else { forever }
+  }
+
+  var nodes_due = Calendar.new(today), links_due = Calendar.new(today)
+  (nodes, links) = (graph.nodes.in_use(), graph.links.in_use())
+  for at, node in nodes {
+    invariant nodes_due.today == today
+    invariant every i in 0..at { nodes_due.due(u32(nodes[i])) == today }
+    invariant every each: NodeIndex { graph.has_node(each) or nodes_due.due(u32(each)) == forever }
+
+    nodes_due.file(u32(node), today)
+  }
+
+  for at, link in links {
+    invariant links_due.today == today
+    invariant every i in 0..at { links_due.due(u32(links[i])) == graph.expiry(links[i]) }
+    invariant every each: LinkIndex { graph.has_link(each) or links_due.due(u32(each)) == forever }
+
+    links_due.file(u32(link), graph.link(link).expiry)
+  }
+
+  Dates { graph, nodes_due, links_due }
 }
 
 pub fn Dates.today(self) -> DatedDay { @nodes_due.today }

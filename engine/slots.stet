@@ -147,13 +147,14 @@ pub fn Slots.in_use(self) -> List<Index<T>> {
   claim never panics
   claim terminates
   claim every index in result { @has(index) }
-  claim result.all_distinct(index => index)
+  claim result.size == @count() and result.all_distinct(index => index)
   claim every index: Index<T> {
     if @has(index) { result.has(index) }
   }
 
   var found = List<Index<T>>()
   for at, slot in @slots {
+    invariant found.size == @slots[..at].count(each => each.generation % 2 == 1)
     invariant every index in found { @has(index) and Int(index) < at }
     invariant every index: Index<T> {
       if @has(index) and Int(index) < at { found.has(index) }

@@ -29,12 +29,20 @@ pub fn write(snapshot: Snapshot) -> List<u8> { seal.seal(bytes.encode(snapshot))
 
 // Returns none if the bytes are damaged. Anyone can make a seal, so what's inside is checked too.
 pub fn read(save: [u8]) -> Snapshot? {
+  claim never panics
+  claim terminates
+  claim if result is some(snapshot) { snapshot.is_sound() }
+
   snapshot = try bytes.try_decode<Snapshot>(try seal.unseal(save))
   if snapshot.check() { snapshot } else { none }
 }
 
 // Whether some store could have written this.
 fn Snapshot.check(self) -> Bool {
+  claim never panics
+  claim terminates
+  claim result == @is_sound()
+
   @objects.size <= slots.capacity
     and @links.size <= slots.capacity
     and @objects.all(
@@ -62,11 +70,68 @@ fn Snapshot.has_object(self, index: u32) -> Bool {
 }
 
 fn Snapshot.orders_each_link_once(self) -> Bool {
+  claim never panics
+  claim terminates
+  claim result == @has_sound_order()
+
   var is_left = @links.map(slot => slot is not none)
-  for index in @link_order {
+  for at, index in @link_order {
+    invariant is_left.size == @links.size and @link_order[..at].all_distinct(each => each)
+    invariant every i in 0..at {
+      @link(@link_order[i]) is not none and not is_left[@link_order[i]]
+    }
+
+    invariant every slot, left in is_left {
+      if left {
+        @links[slot] is not none
+      } else {
+        @links[slot] is none or any i in 0..at { @link_order[i] == slot }
+      }
+    }
+
     if index >= is_left.size or not is_left[index] { return false }
     is_left[index] = false
   }
 
   not is_left.has(true)
+}
+
+// The rest is a snapshot as proofs see it.
+
+pub spec fn Snapshot.object(self, index: u32) -> Object? {
+  if index < @objects.size { @objects[index] } else { none }
+}
+
+pub spec fn Snapshot.link(self, index: u32) -> Link? {
+  if index < @links.size { @links[index] } else { none }
+}
+
+// Whether a store can be made from it.
+pub spec fn Snapshot.is_sound(self) -> Bool {
+  @objects.size <= slots.capacity
+    and @links.size <= slots.capacity
+    and (every slot in @objects {
+      if slot is some(object) { object.run <= @run and slots.is_used_in(object.generation) }
+    })
+    and (every slot in @links {
+      if slot is some(link) {
+        link.run <= @run
+          and slots.is_used_in(link.generation)
+          and @object(link.source) is not none
+          and @object(link.target) is not none
+          and link.expiry >= @today
+          and days.is_expiry(link.expiry)
+      }
+    })
+    and @has_sound_order()
+}
+
+pub spec fn Snapshot.has_sound_order(self) -> Bool {
+  @link_order.all_distinct(index => index)
+    and (every index in @link_order { @link(index) is not none })
+    and every index, slot in @links {
+      if slot is not none {
+        any each in @link_order { each == index }
+      }
+    }
 }
