@@ -31,6 +31,27 @@ pub proof fn a_loop_never_extends_its_own_life<T: Owned>(
   }
 }
 
+// A snapshot has no last days, but it settles them all.
+internal proof fn one_snapshot_gives_one_store<T: Owned>(
+  store: Collector<T>,
+  other: Collector<T>,
+  saved: Snapshot,
+) {
+  require store.is_described_by(saved), other.is_described_by(saved), store.has_values_of(other)
+  claim store.answers_as(other)
+
+  slots.same_slots_have_one_count(store.dates.graph.nodes, other.dates.graph.nodes)
+  prove every node: NodeIndex { store.dates.graph.day(node) == other.dates.graph.day(node) } by {
+    dates.same_links_give_as_late_a_day(store.dates, other.dates, node)
+    dates.same_links_give_as_late_a_day(other.dates, store.dates, node)
+  }
+
+  prove every id: ObjectId { store.has(id) == other.has(id) }
+  prove store.has_objects_of(other)
+  prove store.has_cases_of(other)
+  prove store.has_links_of(other)
+}
+
 proof fn chain_gives_its_day<T: Owned>(
   store: Collector<T>,
   chain: Chain,

@@ -1,7 +1,9 @@
-// Laws about many calls in a row, and about two stores. This file is only here for its proofs, so
-// users can't import it.
+// Laws about many calls in a row, about two stores and about saves. This file is only here for its
+// proofs, so users can't import it.
 import time { Date }
-import ./lapse { Collector, Expiry, LinkId, ObjectId, Refusal }
+import ./lapse { Collector, Expiry, LinkId, LoadRefusal, ObjectId, Refusal }
+import ./formats/seal
+import ./formats/snapshot
 
 pub type Call =
   | add(Text)
@@ -89,6 +91,91 @@ pub proof fn another_stores_id_finds_no_link(
 ) {
   require store.store_number != other.store_number, other.has_issued_link(id)
   claim store.get_link(id) is none and not store.has_issued_link(id)
+}
+
+// A save always loads under a later run number, and the loaded store answers as the saved one did.
+pub fn restart(store: Collector<Text>, run_number: u32) -> Collector<Text> fails LoadRefusal {
+  claim if run_number <= store.run_number() {
+    fails :stale_run(store.run_number())
+  } else {
+    succeeds and result.run_number() == run_number and result.answers_as(store)
+  }
+
+  bytes = save(store)
+  loaded = load(bytes, run_number)
+  proof if snapshot.read(bytes) is some(saved) {
+    lapse.one_snapshot_gives_one_store(loaded, store, saved)
+  }
+
+  loaded
+}
+
+// Whichever store was saved, and whatever follows the load, an id from any other run finds what it
+// found in that store, or nothing. So one that the save never knew finds nothing for good.
+pub fn an_earlier_id_never_finds_another_object(
+  saved: Collector<Text>,
+  run_number: u32,
+  calls: [Call],
+  id: ObjectId,
+) -> Collector<Text> fails LoadRefusal {
+  proved require saved.owns(id) and id.run_number() != run_number
+  claim if succeeds { result.get(id) is none or result.get(id) == saved.get(id) }
+
+  var store = restart(saved, run_number)
+  an_id_never_finds_another_object(edit store, id, calls)
+  store
+}
+
+pub fn an_earlier_id_never_finds_another_link(
+  saved: Collector<Text>,
+  run_number: u32,
+  calls: [Call],
+  id: LinkId,
+) -> Collector<Text> fails LoadRefusal {
+  proved require saved.owns_link(id) and id.run_number() != run_number
+  claim if succeeds { is_gone_or_same(saved, result, id) }
+
+  var store = restart(saved, run_number)
+  an_id_never_finds_another_link(edit store, id, calls)
+  store
+}
+
+// A place counts round the save, and a changed byte moves on by some amount, so each of these is
+// real damage to any save.
+pub type Damage = cut_at(Size) | append(SomeBytes) | change(Size, Shift)
+pub type SomeBytes = List<u8> where it.size > 0
+pub type Shift = u8 where it > 0
+
+// A damaged save is refused for that reason, whatever the run number.
+pub fn a_damaged_save_is_refused(store: Collector<Text>, damage: Damage, run_number: u32)
+    fails LoadRefusal {
+  claim fails :damaged
+
+  whole = save(store)
+  var bytes = copy whole
+  match damage {
+    :cut_at(place) => {
+      bytes.truncate(place % whole.size)
+      proof seal.a_cut_shows(whole, bytes.size)
+    }
+    :append(more) => {
+      bytes.extend(more)
+      proof seal.a_cut_shows(bytes, whole.size)
+    }
+    :change(place, shift) => {
+      at = place % whole.size
+      bytes[at] = whole[at] +% shift
+      proof seal.a_changed_byte_shows(whole, at, bytes[at])
+    }
+  }
+
+  _ = load(bytes, run_number)
+}
+
+fn save(store: Collector<Text>) -> List<u8> { store.save(text => copy text.bytes) }
+
+fn load(bytes: [u8], run_number: u32) -> Collector<Text> fails LoadRefusal {
+  Collector<Text>.load(bytes, run_number, value => value.utf8())
 }
 
 // Whether a store gave out any of the ids in a call. What they stood for may have gone since.

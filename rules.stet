@@ -225,8 +225,26 @@ spec fn has_moved<T: Owned>(
 
 // Saves
 
+// Whether two stores have the same number, today, objects, values, cases, links and last days,
+// under the same ids. Which chain is shown may differ, but not whether there is one.
+pub spec fn Collector.answers_as(self, other: Collector<T>) -> Bool {
+  @store_number == other.store_number
+    and @has_objects_of(other)
+    and @has_cases_of(other)
+    and @has_links_of(other)
+    and every id: ObjectId {
+      @last_day(id) == other.last_day(id) and @is_reached(id) == other.is_reached(id)
+    }
+}
+
+// Whether each slot holds the same value in both, or none.
+internal spec fn Collector.has_values_of(self, other: Collector<T>) -> Bool {
+  @values.size == other.values.size
+    and every i, value in @values { identical(value, other.values[i]) }
+}
+
 // Whether a snapshot has this store's number and today, and just its objects, cases and links.
-spec fn Collector.is_described_by(self, saved: Snapshot) -> Bool {
+internal spec fn Collector.is_described_by(self, saved: Snapshot) -> Bool {
   graph = @dates.graph
   saved.store_number == @store_number
     and saved.today == @dates.today()

@@ -17,10 +17,23 @@ LoadRefusal is Shown {
 
 // Returns the store as bytes for `load`. `write` gives the bytes of one value.
 pub fn Collector.save(self, write: fn(T) -> List<u8>) -> List<u8> {
+  claim never panics
+  claim terminates
+  claim snapshot.is_save_of(result, @snapshot(write))
+
   snapshot.write(@snapshot(write))
 }
 
 fn Collector.snapshot(self, write: fn(T) -> List<u8>) -> Snapshot {
+  claim never panics
+  claim terminates
+  claim result.is_sound() and @is_described_by(result) and result.run == @run_number()
+  claim every i, slot in @values {
+    if slot is some(value) {
+      result.objects[i] is some(object) and object.value == write(value)
+    }
+  }
+
   Snapshot {
     store_number: @store_number,
     run: @run_number(),
@@ -63,7 +76,22 @@ pub fn Collector.load(save: [u8], run_number: u32, read: fn([u8]) -> T?) -> Coll
     fails LoadRefusal {
   claim never panics except [dates.shifted]
   claim terminates
-  claim if succeeds { result.run_number() == run_number }
+  claim if snapshot.read(save) is some(saved) {
+    if run_number <= saved.run {
+      fails :stale_run(saved.run)
+    } else if any slot in saved.objects { slot is some(object) and read(object.value) is none } {
+      fails :rejected_value
+    } else {
+      succeeds
+        and result.run_number() == run_number
+        and result.is_described_by(saved)
+        and every i, slot in saved.objects {
+          if slot is some(object) { identical(result.values[i], read(object.value)) }
+        }
+    }
+  } else {
+    fails :damaged
+  }
 
   saved = snapshot.read(save) else fail :damaged
   if run_number <= saved.run { fail :stale_run(saved.run) }
@@ -74,13 +102,22 @@ pub fn Collector.load(save: [u8], run_number: u32, read: fn([u8]) -> T?) -> Coll
 fn read_values<T: Owned>(saved: Snapshot, read: fn([u8]) -> T?) -> List<T?>? {
   claim never panics
   claim terminates
-  claim if result is some(values) { has_slots_of(values, saved) }
+  claim (result is none)
+    == any slot in saved.objects { slot is some(object) and read(object.value) is none }
+  claim if result is some(values) {
+    has_slots_of(values, saved) and every i, slot in saved.objects {
+      if slot is some(object) { identical(values[i], read(object.value)) }
+    }
+  }
 
   var values = List<T?>()
   values.reserve(saved.objects.size)
   for at, slot in saved.objects {
     invariant values.size == at
     invariant every i, value in values { (value is none) == (saved.objects[i] is none) }
+    invariant every i, value in values {
+      if saved.objects[i] is some(object) { identical(value, read(object.value)) }
+    }
 
     if slot is some(object) { values.push(try read(object.value)) } else { values.push(none) }
   }

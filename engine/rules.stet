@@ -96,3 +96,20 @@ pub proof fn day_is_current(dates: Dates, node: NodeIndex) {
 
   if dates.graph.keeper(node) != no_link { day_is_current(dates, parent(dates.graph, node)) }
 }
+
+// A node's day depends only on the links and the open cases, and not on how they came about.
+pub proof fn same_links_give_as_late_a_day(dates: Dates, other: Dates, node: NodeIndex) {
+  require dates.is_valid(), other.is_valid(), has_same_cases(other.graph, dates.graph)
+  require every link: LinkIndex {
+    if dates.graph.has_link(link) {
+      other.graph.has_link(link) and other.graph.has_same_link(dates.graph, link)
+    }
+  }
+
+  decreases depth(dates.graph, node)
+  claim other.graph.day(node) >= dates.graph.day(node)
+
+  if dates.graph.keeper(node) != no_link {
+    same_links_give_as_late_a_day(dates, other, parent(dates.graph, node))
+  }
+}

@@ -296,3 +296,14 @@ pub spec fn Slots.has_runs_of(self, before: Slots<T>) -> Bool {
       == if @generation(index) == before.generation(index) { before.run_of(index) } else { @run }
   }
 }
+
+pub proof fn same_slots_have_one_count<T: Plain>(a: Slots<T>, b: Slots<T>) {
+  require a.extent() == b.extent(), every index: Index<T> { a.has(index) == b.has(index) }
+  claim a.count() == b.count()
+
+  prove every at in 0..a.slots.size { a.has(Index<T>(at)) == b.has(Index<T>(at)) }
+  prove every size in 0..=a.slots.size {
+    a.slots[..size].count(slot => slot.generation % 2 == 1)
+      == b.slots[..size].count(slot => slot.generation % 2 == 1)
+  }
+}

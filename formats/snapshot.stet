@@ -25,13 +25,22 @@ pub data Link { run: u32, generation: u32, source: u32, target: u32, expiry: Day
 
 Snapshot is Bytes
 
-pub fn write(snapshot: Snapshot) -> List<u8> { seal.seal(bytes.encode(snapshot)) }
+pub fn write(snapshot: Snapshot) -> List<u8> {
+  claim never panics
+  claim terminates
+  claim is_save_of(result, snapshot)
+
+  seal.seal(bytes.encode(snapshot))
+}
 
 // Returns none if the bytes are damaged. Anyone can make a seal, so what's inside is checked too.
 pub fn read(save: [u8]) -> Snapshot? {
   claim never panics
   claim terminates
-  claim if result is some(snapshot) { snapshot.is_sound() }
+  claim if result is some(snapshot) { snapshot.is_sound() and seal.is_sealed(save) }
+  claim every snapshot: Snapshot {
+    if is_save_of(save, snapshot) and snapshot.is_sound() { result == snapshot }
+  }
 
   snapshot = try bytes.try_decode<Snapshot>(try seal.unseal(save))
   if snapshot.check() { snapshot } else { none }
@@ -97,6 +106,10 @@ fn Snapshot.orders_each_link_once(self) -> Bool {
 }
 
 // The rest is a snapshot as proofs see it.
+
+pub spec fn is_save_of(save: [u8], snapshot: Snapshot) -> Bool {
+  seal.is_sealed(save) and bytes.spells(seal.body_of(save), snapshot)
+}
 
 pub spec fn Snapshot.object(self, index: u32) -> Object? {
   if index < @objects.size { @objects[index] } else { none }
