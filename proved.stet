@@ -33,8 +33,6 @@ pub fn an_id_never_finds_another_link(edit store: Collector<Text>, id: LinkId, c
   claim store.has_issued_link(id) and is_gone_or_same(old store, store, id)
 
   for call in calls {
-    invariant store.has_issued_link(id) and is_gone_or_same(old store, store, id)
-
     make(edit store, call) catch _ {}
   }
 }
@@ -156,10 +154,14 @@ pub fn a_damaged_save_is_refused(store: Collector<Text>, damage: Damage, run_num
   match damage {
     :cut_at(place) => {
       bytes.truncate(place % whole.size)
+
+      // What's left still gives the size of the whole.
       proof seal.a_cut_shows(whole, bytes.size)
     }
     :append(more) => {
       bytes.extend(more)
+
+      // The real save is this one cut off, so they can't both be sealed.
       proof seal.a_cut_shows(bytes, whole.size)
     }
     :change(place, shift) => {

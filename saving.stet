@@ -170,8 +170,6 @@ fn put_back_nodes(edit restored: Graph, saved: Snapshot) {
   }
 
   for index, slot in saved.objects {
-    invariant identical(restored.links, old restored.links)
-      and has_only_filled(restored.nodes, old restored.nodes)
     invariant every node: NodeIndex {
       restored.has_same_node(old restored, node)
         and if Int(node) < index {

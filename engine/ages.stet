@@ -21,9 +21,6 @@ pub fn Graph.links_oldest_first(self) -> List<LinkIndex> {
   var waiting = List<LinkIndex>()
   links = @links.in_use()
   for at, first in links {
-    invariant waiting.is_empty() and @marks(is_listed, order)
-    invariant every i in 0..at { is_listed[Int(links[i])] }
-
     if not is_listed[Int(first)] { waiting.push(first) }
     while waiting.last() is some(link) {
       invariant @marks(is_listed, order)

@@ -74,7 +74,6 @@ pub fn Dates.of(take graph: Graph, today: DatedDay, cases: [NodeIndex]) -> Dates
     not is_stranded(dates.graph, each) and is_ranked_at(dates.graph, each)
   }
 
-  prove every each: NodeIndex { is_open(dates.graph, each) == cases.has(each) }
   dates.spread()
 
   // The queues may have held most of the graph, which is more than an update is likely to need.
@@ -100,7 +99,6 @@ fn Dates.filing(take graph: Graph, today: DatedDay) -> Dates {
   var nodes_due = Calendar.new(today), links_due = Calendar.new(today)
   (nodes, links) = (graph.nodes.in_use(), graph.links.in_use())
   for at, node in nodes {
-    invariant nodes_due.today == today
     invariant every i in 0..at { nodes_due.due(u32(nodes[i])) == today }
     invariant every each: NodeIndex { graph.has_node(each) or nodes_due.due(u32(each)) == forever }
 
@@ -108,9 +106,7 @@ fn Dates.filing(take graph: Graph, today: DatedDay) -> Dates {
   }
 
   for at, link in links {
-    invariant links_due.today == today
     invariant every i in 0..at { links_due.due(u32(links[i])) == graph.expiry(links[i]) }
-    invariant every each: LinkIndex { graph.has_link(each) or links_due.due(u32(each)) == forever }
 
     links_due.file(u32(link), graph.link(link).expiry)
   }

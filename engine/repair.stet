@@ -220,7 +220,6 @@ inline fn Dates.queue_offers_to_loose(edit self, start: Int) {
   for at in start..@loose.size {
     invariant every link: LinkIndex { @is_handled(link) or @loose_at(@graph.target(link)) > at }
 
-    proof lists.recency_is_latest(@loose, at)
     @queue_best_offer(@loose[at])
   }
 }

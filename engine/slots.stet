@@ -154,11 +154,7 @@ pub fn Slots.in_use(self) -> List<Index<T>> {
 
   var found = List<Index<T>>()
   for at, slot in @slots {
-    invariant found.size == @slots[..at].count(each => each.generation % 2 == 1)
     invariant every index in found { @has(index) and Int(index) < at }
-    invariant every index: Index<T> {
-      if @has(index) and Int(index) < at { found.has(index) }
-    }
 
     if slot.generation % 2 == 1 { found.push(Index<T>(at)) }
   }
@@ -300,10 +296,4 @@ pub spec fn Slots.has_runs_of(self, before: Slots<T>) -> Bool {
 pub proof fn same_slots_have_one_count<T: Plain>(a: Slots<T>, b: Slots<T>) {
   require a.extent() == b.extent(), every index: Index<T> { a.has(index) == b.has(index) }
   claim a.count() == b.count()
-
-  prove every at in 0..a.slots.size { a.has(Index<T>(at)) == b.has(Index<T>(at)) }
-  prove every size in 0..=a.slots.size {
-    a.slots[..size].count(slot => slot.generation % 2 == 1)
-      == b.slots[..size].count(slot => slot.generation % 2 == 1)
-  }
 }

@@ -59,10 +59,5 @@ pub proof fn a_changed_byte_shows(sealed: [u8], at: Int, byte: u8) {
   claim not is_sealed(sealed.with_item_at(at, byte))
 
   end = sealed.size - checksum_size
-  if at < end {
-    crc.crc64_shows_change(0, sealed[..end], at, byte)
-    prove sealed.with_item_at(at, byte)[..end] == sealed[..end].with_item_at(at, byte)
-  } else {
-    prove sealed.with_item_at(at, byte)[..end] == sealed[..end]
-  }
+  if at < end { crc.crc64_shows_change(0, sealed[..end], at, byte) }
 }
