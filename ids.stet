@@ -2,11 +2,21 @@
 part of lapse
 
 pub ObjectId is Shown {
-  fn text(self) -> Text { id_text.write(:object, id_fields(@store_number, @handle)) }
+  fn text(self) -> Text {
+    claim never panics
+    claim terminates
+
+    id_text.write(:object, id_fields(@store_number, @handle))
+  }
 }
 
 pub LinkId is Shown {
-  fn text(self) -> Text { id_text.write(:link, id_fields(@store_number, @handle)) }
+  fn text(self) -> Text {
+    claim never panics
+    claim terminates
+
+    id_text.write(:link, id_fields(@store_number, @handle))
+  }
 }
 
 // Returns none unless this is exactly the text of an object's id, so a slip in retyping is caught.
