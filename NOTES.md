@@ -1,12 +1,16 @@
 # Notes
 
 ## Open questions about the spec
-None.
+- **Should a withdrawal free a document that another open case also leads to?** The ticket frees all
+  of a case's documents, but rule 1 forbids freeing that one, and a deleted scan can't be brought
+  back. So rule 1 wins: the document stays, and isn't handed back. If another open case leads to the
+  withdrawn case itself, the case is only closed, and nothing is freed. If such papers have to go
+  too, rule 1 needs an exception from the owner.
 
 ## Rules that must always hold
 1. Nothing is freed while a complete chain from an open case still reaches it.
-2. An object is freed, exactly once, as soon as the calendar passes its last day. Only loading a save
-   from before then brings it back.
+2. An object is freed, exactly once, as soon as the calendar passes its last day, unless a withdrawal
+   has freed it already. Only loading a save from before then brings it back.
 3. A loop never extends its own life.
 4. After any change, every date equals the one calculated from scratch.
 5. The chain that an object shows is real: it starts at an open case, its links join up, and its
@@ -25,10 +29,16 @@ None.
 12. Later versions load the saves that this one writes, and read the texts of its ids.
 13. Each id has exactly one text. With one character changed, added or dropped, or two different
     neighbors swapped, it reads as none, and so does an object's read as a link's, or the reverse.
+14. A withdrawal frees just what its case leads to and no other open case does, counting the case
+    itself. It hands each of those back exactly once, and doesn't move the calendar.
 
 ## Other rules
 - An object with no chain, because it's new or has lost its last one, stays until the calendar next
-  advances. Until then its last day is today, it shows no chain, and a new link saves it.
+  advances, unless it lost that chain to a withdrawal. Until then its last day is today, it shows no
+  chain, and a new link saves it.
+- A link from an object that has no chain doesn't save anything from a withdrawal.
+- A document that was detached from a case is still withdrawn with it if the case leads to it by some
+  other way.
 - A link that has lapsed is gone, and can't be extended. If both objects are still there, add a new
   link.
 - Opening a case that's open, closing one that isn't, extending a link to the expiry that it has, and
