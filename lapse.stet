@@ -28,7 +28,14 @@ pub LinkId is Equal
 
 // Why a call was refused. A call that's refused changes nothing. If :other_store applies, it's the
 // one that's given.
-pub type Refusal = no_such_object | no_such_link | in_the_past | would_shorten | full | other_store
+pub type Refusal =
+  | no_such_object
+  | no_such_link
+  | in_the_past
+  | would_shorten
+  | full
+  | other_store
+  | not_an_open_case
 
 Refusal is Shown {
   fn text(self) -> Text {
@@ -39,6 +46,7 @@ Refusal is Shown {
       :would_shorten => "the link already lasts longer than that"
       :full => "a collector holds at most {slots.capacity} objects, and as many links"
       :other_store => "the id belongs to another store"
+      :not_an_open_case => "that object isn't an open case"
     }
   }
 }
@@ -50,7 +58,7 @@ pub data Link { id: LinkId, source: ObjectId, target: ObjectId, expiry: Expiry }
 // expiries is its last day. If the object is an open case itself, there are no links.
 pub data Chain { open_case: ObjectId, links: List<Link> }
 
-// An object that the calendar has freed, and the last day on which it was kept.
+// An object that the calendar or a withdrawal has freed, and the last day on which it was kept.
 pub data Freed<T: Owned> { id: ObjectId, value: T, last_day: Date }
 
 // Holds objects of type T, and the links between them.
@@ -162,6 +170,20 @@ pub fn Collector.close_case(edit self, id: ObjectId) fails Refusal {
   claim @has_objects_of(old self) and @has_links_of(old self) and @has_other_cases_of(old self, id)
 
   @dates.close_case(@node(id))
+}
+
+// Closes an open case, and frees it at once along with all that it leads to, however long the links
+// had to run. Returns those in no promised order, each with today as their last day.
+//
+// Whatever another open case leads to stays, even if that's the withdrawn case itself.
+pub fn Collector.withdraw(edit self, id: ObjectId) -> List<Freed<T>> fails Refusal {
+  node = @node(id)
+  if not @dates.is_open_case(node) { fail :not_an_open_case }
+
+  expired = @dates.withdraw(node)
+  freed = take_values(edit @values, expired, @store_number)
+  @size -= freed.size
+  freed
 }
 
 // Adds a link from one object to another. Two objects may have any number of links between them.

@@ -131,6 +131,7 @@ test "a refusal says why" {
   expect "{Refusal.would_shorten}" == "the link already lasts longer than that"
   expect "{Refusal.full}" == "a collector holds at most 4294967295 objects, and as many links"
   expect "{Refusal.other_store}" == "the id belongs to another store"
+  expect "{Refusal.not_an_open_case}" == "that object isn't an open case"
 }
 
 test "a new store is run 0" { expect new_store().run_number() == 0 }
