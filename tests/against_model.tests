@@ -23,6 +23,7 @@ type Step =
   | add
   | open_case(Pick)
   | close_case(Pick)
+  | withdraw(Pick)
   | link(Pick, Pick, Term)
   | extend(Pick, Term)
   | unlink(Pick)
@@ -57,6 +58,7 @@ fn Pair.take_step(edit self, step: Step) {
     :add => @add()
     :open_case(pick) => @open_case(picked(pick, @objects.size))
     :close_case(pick) => @close_case(picked(pick, @objects.size))
+    :withdraw(pick) => @withdraw(picked(pick, @objects.size))
     :link(from, to, term) => {
       (source, target) = (picked(from, @objects.size), picked(to, @objects.size))
       @link(Link { source, target, expiry: @day_of(term) })
@@ -91,6 +93,19 @@ fn Pair.close_case(edit self, object: Int) {
   } else {
     @real.close_case(@objects[object])
     _ = @model.open_cases.swap_remove(object)
+  }
+}
+
+fn Pair.withdraw(edit self, object: Int) {
+  if not @model.objects.has(object) {
+    expect @real.withdraw(@objects[object]) fails :no_such_object
+  } else if not @model.open_cases.has(object) {
+    expect @real.withdraw(@objects[object]) fails :not_an_open_case
+  } else {
+    freed = @real.withdraw(@objects[object])
+    expect freed.map(each => each.value).sorted() == @model.withdraw(object).sorted()
+    expect freed.all(each => each.id == @objects[each.value])
+    expect freed.all(each => each.last_day == date_of(@model.today))
   }
 }
 
@@ -213,6 +228,7 @@ fn Pair.try_ids_of(edit self, other: Pair, term: Term) {
   for id in other.objects {
     expect @real.open_case(id) fails :other_store
     expect @real.close_case(id) fails :other_store
+    expect @real.withdraw(id) fails :other_store
     for end in @objects + other.objects {
       expect @real.link(id, end, expiry) fails :other_store
       expect @real.link(end, id, expiry) fails :other_store
@@ -272,6 +288,7 @@ fn Pair.random_step(self, edit rng: random.Rng, size: Int) -> Step {
     10..=19 => :close_case(@objects.size - 1 - cases[rng.below(cases.size)])
     20..=29 => :extend(link, term)
     30..=59 => :unlink(link)
+    60..=62 => :withdraw(@objects.size - 1 - cases[rng.below(cases.size)])
     else => :link(a, b, term)
   }
 }

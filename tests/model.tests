@@ -14,8 +14,10 @@ pub data Model {
 }
 
 // The objects that some complete chain reaches on a day.
-pub fn Model.reached_on(self, day: Int) -> Set<Int> {
-  var reached = copy @open_cases
+pub fn Model.reached_on(self, day: Int) -> Set<Int> { @reached_from(@open_cases, day) }
+
+fn Model.reached_from(self, cases: Set<Int>, day: Int) -> Set<Int> {
+  var reached = copy cases
   loop {
     before = reached.size
     for _, link in @links {
@@ -53,4 +55,13 @@ pub fn Model.advance(edit self, to: Int) -> List<(Int, Int)> {
   }
 
   freed
+}
+
+// Closes a case, and frees and returns all that it leads to and no other open case does.
+pub fn Model.withdraw(edit self, case: Int) -> List<Int> {
+  _ = @open_cases.swap_remove(case)
+  freed = @reached_from(Set.of([case]), @today).difference(@reached_on(@today))
+  @objects.remove_all(freed)
+  @links.retain((_, link) => not freed.has(link.source) and not freed.has(link.target))
+  freed.keys()
 }
