@@ -4,7 +4,7 @@
 // day is its best offer, and the link that made it is its *keeper*. Following keepers backward
 // always ends at an open case, which is why a loop can't keep itself.
 part freeing, repair, rules, shortlists, spares, withdrawing
-part proofs/advancing, proofs/falling, proofs/rising
+part proofs/advancing, proofs/falling, proofs/rising, proofs/searching
 
 import ./calendar { Calendar }
 import ./days { DatedDay, Day, forever, unreached }

@@ -8,16 +8,61 @@ part of dates
 // Returns the nodes that it has freed, each with today as its last day.
 pub fn Dates.withdraw(edit self, case: NodeIndex) -> List<Expired> {
   proved require @is_valid() and is_open(@graph, case)
+  claim never panics except [shifted]
+  claim terminates
+  claim @is_valid() and @today() == (old self).today() and @records_losses(old @graph, result)
+  claim @graph.nodes.has_only_lost(old @graph.nodes) and has_lost_only_ends(@graph, old @graph)
+  claim every node: NodeIndex {
+    is_open(@graph, node) == (node != case and is_open(old @graph, node))
+  }
+
+  // Just the nodes that have lost their last chain are gone.
+  claim every node: NodeIndex {
+    if (old @graph).day(node) == unreached {
+      @graph.has_node(node) == (old @graph).has_node(node)
+    } else {
+      not is_unreached(@graph, node)
+    }
+  }
+
+  // A node that's still reached has lost none of its links.
+  claim every link: LinkIndex {
+    if (old @graph).has_link(link) and @graph.day((old @graph).source(link)) != unreached {
+      @graph.has_link(link)
+    }
+  }
 
   @close_case(case)
-  @remove_unreached_from(case)
+  expired = @remove_unreached_from(case, proof_only(old @graph))
+  prove every node: NodeIndex {
+    (old @graph).day(node) == unreached or not is_unreached(@graph, node)
+  } by {
+    the_search_misses_nothing(old self, self, case, node)
+  }
+
+  expired
 }
 
-fn Dates.remove_unreached_from(edit self, first: NodeIndex) -> List<Expired> {
-  proved require @is_valid() and @graph.has_node(first)
+// `open` is the graph from before the case was closed.
+fn Dates.remove_unreached_from(
+  edit self,
+  case: NodeIndex,
+  open: ProofOnly<Graph>,
+) -> List<Expired> {
+  proved require @is_valid() and @graph.has_shape_of(open) and open.day(case) != unreached
+  proved require every link: LinkIndex { is_respected(open, link) }
+  claim never panics
+  claim terminates
+  claim @has_lost_only_unreached(old self, open) and @records_losses(old @graph, result)
+  claim has_searched(@graph, old @graph, case, [])
 
-  var expired = List<Expired>(), waiting: List<NodeIndex> = [first]
+  var expired = List<Expired>(), waiting: List<NodeIndex> = [case]
   while waiting.pop() is some(node) {
+    invariant @has_lost_only_unreached(old self, open) and @records_losses(old @graph, expired)
+    invariant has_searched(@graph, old @graph, case, waiting)
+    invariant every each in waiting { open.day(each) != unreached }
+    decreases (@graph.nodes.count(), waiting.size)
+
     // A node waits once for each link to it, so it may have gone already.
     if not @graph.nodes.is_in_use(node) or @graph.node(node).last_day != unreached { continue }
 
@@ -30,8 +75,16 @@ fn Dates.remove_unreached_from(edit self, first: NodeIndex) -> List<Expired> {
 }
 
 fn Dates.remove_unreached(edit self, node: NodeIndex) {
-  proved require @is_valid() and @graph.has_node(node) and @graph.day(node) == unreached
+  proved require @is_valid() and is_unreached(@graph, node)
+  claim never panics
+  claim terminates
+  claim @is_valid() and @today() == (old self).today()
+  claim @graph.nodes.has_removed(old @graph.nodes, node) and @graph.has_only_lost_nodes(old @graph)
+  claim has_lost_only_ends(@graph, old @graph)
 
   @nodes_due.unfile(u32(node))
   @remove_node(node)
+  prove every each: NodeIndex { is_ranked_at(@graph, each) and not is_stranded(@graph, each) } by {
+    prove is_ranked_at(old @graph, each) and not is_stranded(old @graph, each)
+  }
 }
