@@ -177,12 +177,62 @@ pub fn Collector.close_case(edit self, id: ObjectId) fails Refusal {
 //
 // Whatever another open case leads to stays, even if that's the withdrawn case itself.
 pub fn Collector.withdraw(edit self, id: ObjectId) -> List<Freed<T>> fails Refusal {
+  claim never panics except [dates.shifted]
+  claim terminates
+  claim if not @owns(id) {
+    fails :other_store
+  } else if not (old self).has(id) {
+    fails :no_such_object
+  } else if not (old self).is_open_case(id) {
+    fails :not_an_open_case
+  } else {
+    succeeds and not @is_open_case(id)
+  }
+
+  claim if fails { identical(self, old self) }
+  claim @today() == (old self).today() and @has_other_cases_of(old self, id)
+  claim if succeeds {
+    @has_only_lost_objects(old self) and @reports_withdrawal(old self, result)
+  }
+
+  // Every chain from another open case is left whole, so nothing that one reaches is freed.
+  claim every chain: Chain {
+    every other: ObjectId {
+      if (old self).is_chain(chain, other) and chain.open_case != id {
+        @is_chain(chain, other) and @has(other)
+      }
+    }
+  } by {
+    other_chains_stay_whole(old self, self, chain, other)
+  }
+
+  // Whatever the case led to is freed, unless a chain from another one still reaches it.
+  claim every chain: Chain {
+    every other: ObjectId {
+      if (old self).is_chain(chain, other) and @has(other) { @is_reached(other) }
+    }
+  } by {
+    a_chain_reaches_its_object(old self, chain, other)
+  }
+
+  // An object that had no chain stays.
+  claim every other: ObjectId {
+    if (old self).has(other) and not (old self).is_reached(other) { @has(other) }
+  }
+
   node = @node(id)
   if not @dates.is_open_case(node) { fail :not_an_open_case }
 
   expired = @dates.withdraw(node)
   freed = take_values(edit @values, expired, @store_number)
   @size -= freed.size
+  prove every at, value in @values { (value is not none) == @dates.graph.has_node(NodeIndex(at)) }
+  prove every other: ObjectId {
+    if @has(other) { @has_same_object(old self, other) }
+  }
+
+  prove @has_only_lost_objects(old self)
+  prove @reports_withdrawal(old self, freed)
   freed
 }
 

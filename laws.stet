@@ -67,6 +67,46 @@ proof fn chain_gives_its_day<T: Owned>(
   }
 }
 
+// No link in a store has lapsed, so every chain lasts through today.
+proof fn a_chain_reaches_its_object<T: Owned>(store: Collector<T>, chain: Chain, id: ObjectId) {
+  require store.is_chain(chain, id)
+  claim store.is_reached(id)
+
+  prove chain.lasts(Expiry.through(store.today()))
+
+  chain_gives_its_day(store, chain, id, Expiry.through(store.today()))
+}
+
+// Each stop on the chain is still reached, so it keeps its link to the next.
+proof fn other_chains_stay_whole<T: Owned>(
+  before: Collector<T>,
+  after: Collector<T>,
+  chain: Chain,
+  id: ObjectId,
+) {
+  require before.is_chain(chain, id), after.is_open_case(chain.open_case)
+  require after.has_only_lost_objects(before)
+  require every link: LinkId {
+    if before.get_link(link) is some(was) and after.is_reached(was.source) {
+      after.get_link(link) == was
+    }
+  }
+
+  claim after.is_chain(chain, id) and after.has(id)
+
+  prove every link: LinkId {
+    if before.get_link(link) is some(was) and after.is_reached(was.source) {
+      after.is_reached(was.target)
+    }
+  }
+
+  prove every i in 0..chain.links.size {
+    if after.is_reached(chain.stop(i)) { after.is_reached(chain.stop(i + 1)) }
+  }
+
+  prove every count in 0..=chain.links.size { after.is_reached(chain.stop(count)) }
+}
+
 proof fn cut_off_nodes_are_due<T: Owned>(
   store: Collector<T>,
   group: [ObjectId],

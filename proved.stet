@@ -1,7 +1,7 @@
 // Laws about many calls in a row, about two stores and about saves. This file is only here for its
 // proofs, so users can't import it.
 import time { Date }
-import ./lapse { Collector, Expiry, LinkId, LoadRefusal, ObjectId, Refusal }
+import ./lapse { Chain, Collector, Expiry, LinkId, LoadRefusal, ObjectId, Refusal }
 import ./formats/seal
 import ./formats/snapshot
 
@@ -10,6 +10,7 @@ pub type Call =
   | add_case(Text)
   | open_case(ObjectId)
   | close_case(ObjectId)
+  | withdraw(ObjectId)
   | link(ObjectId, ObjectId, Expiry)
   | extend(LinkId, Expiry)
   | unlink(LinkId)
@@ -54,6 +55,21 @@ pub fn get_changes_only_its_value(
   edit value = store.get(id) else return false
   value = text
   true
+}
+
+// A withdrawal frees nothing that its case didn't lead to. This returns the chain that did.
+pub fn only_its_own_go_with_a_case(
+  edit store: Collector<Text>,
+  case: ObjectId,
+  id: ObjectId,
+) -> Chain? fails Refusal {
+  claim if succeeds and (old store).has(id) and not store.has(id) {
+    result is some(chain) and (old store).is_chain(chain, id) and chain.open_case == case
+  }
+
+  chain = store.chain(id)
+  _ = store.withdraw(case)
+  chain
 }
 
 // A call that's given an id from a store with another number is refused for that reason, whatever
@@ -183,7 +199,7 @@ fn load(bytes: [u8], run_number: u32) -> Collector<Text> fails LoadRefusal {
 // Whether a store gave out any of the ids in a call. What they stood for may have gone since.
 spec fn Call.has_id_from(self, store: Collector<Text>) -> Bool {
   match self {
-    :open_case(id) | :close_case(id) => store.has_issued(id)
+    :open_case(id) | :close_case(id) | :withdraw(id) => store.has_issued(id)
     :link(source, target, _) => store.has_issued(source) or store.has_issued(target)
     :extend(id, _) | :unlink(id) => store.has_issued_link(id)
     :add(_) | :add_case(_) | :advance(_) => false
@@ -213,6 +229,7 @@ fn make(edit store: Collector<Text>, call: Call) fails Refusal {
     :add_case(value) => _ = store.add_case(value)
     :open_case(id) => store.open_case(id)
     :close_case(id) => store.close_case(id)
+    :withdraw(id) => _ = store.withdraw(id)
     :link(source, target, expiry) => _ = store.link(source, target, expiry)
     :extend(id, expiry) => store.extend(id, expiry)
     :unlink(id) => store.unlink(id)

@@ -151,6 +151,37 @@ pub spec fn Collector.reports_losses(self, before: Collector<T>, freed: [Freed<T
     }
 }
 
+// Withdrawing
+
+// Whether the objects that are left are as they were, and just the links that lost an end have
+// gone.
+pub spec fn Collector.has_only_lost_objects(self, before: Collector<T>) -> Bool {
+  (every id: ObjectId { not @has(id) or @has_same_object(before, id) }) and every id: LinkId {
+    @get_link(id)
+      == if before.get_link(id) is some(link) and @has(link.source) and @has(link.target) {
+        some(link)
+      } else {
+        none
+      }
+  }
+}
+
+// Whether each object that has gone is listed once, with its value, and today as its last day.
+pub spec fn Collector.reports_withdrawal(self, before: Collector<T>, freed: [Freed<T>]) -> Bool {
+  @size == before.size - freed.size
+    and freed.all_distinct(each => each.id)
+    and (every each in freed {
+      @has_freed(each.id)
+        and identical(before.get(each.id), some(each.value))
+        and each.last_day == before.today()
+    })
+    and every id: ObjectId {
+      if before.has(id) and not @has(id) {
+        any each in freed { each.id == id }
+      }
+    }
+}
+
 // Ids
 
 // Whether an id belongs to this store's number. What it stood for may have gone.
