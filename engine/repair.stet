@@ -218,6 +218,7 @@ inline fn Dates.queue_offers_to_loose(edit self, start: Int) {
     and @lists_offers()
 
   for at in start..@loose.size {
+    // Only the links to loose nodes that are still to come can be unhandled.
     invariant every link: LinkIndex { @is_handled(link) or @loose_at(@graph.target(link)) > at }
 
     @queue_best_offer(@loose[at])
