@@ -129,6 +129,8 @@ fn one_long_chain() {
   timed("show the chain", size, "a link", () => {
     if store.chain(objects[size])?.links.size != size { panic("the chain has every link") }
   })
+
+  timed("withdraw its case", size, "an object", () => { _ = store.withdraw(objects[0]) })
 }
 
 // No other link is as good as the one that's removed. The first removal makes the form's shortlist.
