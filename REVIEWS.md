@@ -23,3 +23,28 @@ The library was added to a separate project with `stet add`, as a user would.
 - Withdrawing 5,000 cases that tie on one folder of 200,000 pages, oldest first, newest first and shuffled, up to 40 levels deep, with and without links back from the pages. All 5,000 took under 0.1 s.
 - A 650 MB save, with five million objects and one value of 300 MB. A withdrawal of ten million objects, which took 4 s, and a save after it, which held none of their values.
 - The saving program with empty and odd names, a save that's cut off, a lost run file, and a save behind a symbolic link.
+
+## 2027-01-08, at 3551058
+A second review of the same code, which looked where the first didn't. I found no wrong answer, and two bugs of speed. Both come with documents that link to each other, and in neither does a surviving document's date change. README.md's "A change visits the objects whose best chain it changes" allows for them. But the slow changes that it lists are those that move many dates, or move a folder past the 16th level. The saving program's bug above is still open.
+
+### Bug 1: closing cases in the order they were opened takes two minutes, where the reverse takes 4 ms
+- **Input:** a thread of letters, each with its own case. Do this 100,000 times, with every link indefinite: add a case and a letter, link the letter to the letter before it, link that one back to it, and *then* link the case to the letter. Now close every case but the last, oldest first.
+- **Right answer:** a second or two at most. The store has only 200,000 objects, the last case keeps every letter indefinitely throughout, and README.md times a close at 0.8 µs. Loading this store, which works out all its dates from scratch, takes under 40 ms.
+- **What it did:** it took 127 s, and withdrawing the cases instead took 113 s, though each withdrawal frees one object. The time grows with the square of the count: 1.2 s for 10,000 cases, 5 s for 20,000 and 21 s for 40,000. It's the same if all the links last through one date.
+- **For comparison:** the same closes take 4 ms newest first. Oldest first, they take 3 ms if each case was linked to its letter before the letter joined the thread, or if the store was saved and loaded first.
+- **Without links back,** it happens when the cases are further apart. With 20 letters to a case, each linking only to the one before and the case linking to the 20th, closing 5,000 cases takes 4 s oldest first and 2 ms newest first. That's close to gap 4 above.
+
+### Bug 2: withdrawing a small case is slow if it cites one page of a large shared folder
+- **Input:** a folder links to a million pages, and each page links back to it. A mistaken case links to one page, and then a real case links to another. Every link is indefinite. Withdraw the mistaken case.
+- **Right answer:** it's quick. The ticket says "Withdrawing a small case is quick, however large the store is", and its case 7 allows 0.1 ms each. Only the case is freed. This isn't gap 3 above, the one exception that README.md gives, since the real case keeps the folder just as long.
+- **What it did:** it took about 50 ms, and does so again each time. Doing this 1,000 times took 78 s: add a case that links to a random page, and withdraw the case before it. If the cases link to the folder instead of a page, all 1,000 take under 1 ms.
+
+### What I tried, and found right
+Most of this ran in a separate project that had added the library with `stet add`.
+- 200 random histories of 3,000 steps, with many ties, loops and reloads, and up to 195 links to one object. After every step, each date and chain matched a trace of my own through the public lookups, and so did what each withdrawal freed.
+- Thirty years of 1,000 new cases a day, with 100,000 open at a time and 100 shared forms. It took 7 s, and 46 MB against 44 MB for one year. The save hardly grew.
+- Saving and loading one value of 4.3 GB, and a store with ten million vacated slots for objects and as many for links.
+- 10,000 tasks that add and withdraw cases in one shared store.
+- Printing ids, expiries and refusals from another package.
+- The project's tests as JavaScript and as Wasm, apart from the saving program's four, which only run natively. `stet release` of the package passes too.
+- The saving program when its save can't be written. It exits with 1 and keeps the old save, though it has already printed the new ids. If the save is missing and the run file is there, it starts an empty store without a word, which an owner could fairly want.
