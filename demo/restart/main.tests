@@ -40,3 +40,49 @@ test "whatever fails, the save still loads and no id is given out twice" with sc
     expect Set.of(lines.map(line => line.cut(' ').0)).size == lines.size
   })
 }
+
+test "of 40 starts at once, all succeed and no case is lost" with scenarios {
+  with_program(() => {
+    // A slow disk makes the starts overlap.
+    scenarios.set_disk_fault(:slow(5ms))
+    names = List.filled_by(40, n => if n % 2 == 0 { "case{n}" } else { "" })
+    starts = names.map(name => scenarios.start_command(name))
+    var opened = List<Text>()
+    for n, start in starts {
+      expect start.wait_for_exit(60s) == 0
+      opened.extend(
+        start.stdout().lines().filter(line => line.ends_with(" case{n}")).map(line => "{line}")
+      )
+    }
+
+    expect opened.size == 20
+    expect run_command("").stdout.lines().sorted().join("\n") == opened.sorted().join("\n")
+  })
+}
+
+test "a start that can't save prints no id" with scenarios {
+  with_program(() => {
+    audit = run_command("audit").stdout
+
+    // That's room for the run file, but not for a save.
+    room = scenarios.main_host().edit_disk(disk => replace(edit disk.free_bytes, 8))
+    refused = run_command("appeal")
+    expect refused.exit_code == 1 and refused.stderr.contains("store.save") and refused.stdout == ""
+
+    scenarios.main_host().edit_disk(disk => { disk.free_bytes = room })
+    expect run_command("").stdout == audit
+  })
+}
+
+test "a start that's killed partway doesn't hold up the next" with scenarios {
+  with_program(() => {
+    audit = run_command("audit").stdout
+    scenarios.set_disk_fault(:stalled("store.save"))
+    stuck = scenarios.start_command("appeal")
+    expect stuck.wait_for_exit(1s) is none
+
+    stuck.signal(:kill)
+    scenarios.set_disk_fault(:ok)
+    expect run_command("") == scenarios.CommandResult { stdout: audit }
+  })
+}
