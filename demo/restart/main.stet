@@ -38,6 +38,9 @@ fn open_store() -> Collector<Text> {
 }
 
 fn main() {
+  // No id is printed until the store has been saved.
+  claim before Console.print(_) { io.save(path: store_file) returned _ }
+
   var store = open_store()
   for id in store.open_cases() {
     if store.get(id) is some(name) { Console.print("{id} is the {name}") }

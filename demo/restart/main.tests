@@ -86,3 +86,29 @@ test "a start that's killed partway doesn't hold up the next" with scenarios {
     expect run_command("") == scenarios.CommandResult { stdout: audit }
   })
 }
+
+test "two starts act as if one came after the other, wherever they overlap" with scenarios {
+  has_saved = each(false, true)
+  (first, second) = each(("audit", "appeal"), ("audit", ""), ("", "appeal"))
+  with_program(() => {
+    if has_saved { _ = run_command("inquiry") }
+    scenarios.check_concurrent(first, second, reads: [""])
+  })
+}
+
+test "every line that's printed is printed by each later start, whatever fails" with scenarios {
+  other = each("", "appeal")
+  with_program(() => {
+    var printed = ""
+    simulate(() => {
+      for start in [scenarios.start_command("audit"), scenarios.start_command(other)] {
+        expect start.wait_for_exit(1h) is not none
+        printed += start.stdout()
+      }
+    })
+
+    scenarios.power_loss()
+    after = run_command("")
+    expect after.exit_code == 0 and printed.lines().all(line => after.stdout.lines().has(line))
+  })
+}
