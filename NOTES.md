@@ -31,6 +31,8 @@
     neighbors swapped, it reads as none, and so does an object's read as a link's, or the reverse.
 14. A withdrawal frees just what its case leads to and no other open case does, counting the case
     itself. It hands each of those back exactly once, and doesn't move the calendar.
+15. A case whose id the saving program has printed is there, under that id, at every later start,
+    however starts overlap or fail.
 
 ## Other rules
 - An object with no chain, because it's new or has lost its last one, stays until the calendar next
@@ -52,3 +54,5 @@
   with a lapsed link or a link to nothing.
 - A store that's at run 4,294,967,295 can be saved, but no run number is left to load that save with.
 - An id's text is in lower case. A capital letter is a changed character, so it reads as none.
+- A start of the saving program waits for its turn as long as it takes. One that crashes or fails
+  just as it saves may have opened its cases without printing them, and the next start lists them.

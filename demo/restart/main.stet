@@ -5,6 +5,7 @@ import time { Date }
 
 const store_file: Path = "store.save"
 const run_file: Path = "store.run"
+const lock_file: Path = "store.lock"
 
 data BadRunFile {}
 
@@ -41,14 +42,22 @@ fn main() {
   // No id is printed until the store has been saved.
   claim before Console.print(_) { io.save(path: store_file) returned _ }
 
-  var store = open_store()
-  for id in store.open_cases() {
-    if store.get(id) is some(name) { Console.print("{id} is the {name}") }
-  }
+  // Starts take turns, from loading to saving. The lock goes when its start ends, even by a crash.
+  // It needs a file of its own, since each save replaces the store's.
+  turn = io.open_to_write(lock_file, durable: false)
+  turn.lock()
 
-  for name in Env.args() { Console.print("{store.add_case("{name}")} is the {name}") }
+  var store = open_store()
+  var cases = store.open_cases()
+  for name in Env.args() { cases.push(store.add_case("{name}")) }
 
   // This writes and syncs a new file, and then renames it, so a crash leaves the old save or the
-  // new.
+  // new. A start that only lists saves too, in case the last one crashed before it had synced.
   io.save(store_file, to_bytes(store))
+
+  // A slow reader of the output mustn't hold up other starts.
+  _ = take turn
+  for id in cases {
+    if store.get(id) is some(name) { Console.print("{id} is the {name}") }
+  }
 }
