@@ -1,11 +1,7 @@
 # Notes
 
 ## Open questions about the spec
-- **Should a withdrawal free a document that another open case also leads to?** The ticket frees all
-  of a case's documents, but rule 1 forbids freeing that one, and a deleted scan can't be brought
-  back. So rule 1 wins: the document stays, and isn't handed back. If another open case leads to the
-  withdrawn case itself, the case is only closed, and nothing is freed. If such papers have to go
-  too, rule 1 needs an exception from the owner.
+None.
 
 ## Rules that must always hold
 1. Nothing is freed while a complete chain from an open case still reaches it.
