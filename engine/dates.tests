@@ -65,7 +65,7 @@ test "a spare link saves a repair, however deep it is" {
   expect dates.loose == [] and dates.graph.node(next).keeper == spare
 }
 
-test "a folder that moves deeper keeps its day, with a repair only if the climb is too long" {
+test "a small folder that moves deeper keeps its day, with a repair only if the climb is too long" {
   depth = each(1, max_climb - 1, max_climb)
   var dates = Dates.new(1)
   (case, folder) = (dates.case(), dates.node())
@@ -98,6 +98,79 @@ test "a much shared folder finds a spare among the links back from its own conte
   }
 
   expect dates.chain(folder).map(link => dates.graph.link(link).source) == [cases[4]]
+}
+
+// Adds nodes that link to their neighbors both ways.
+fn Dates.thread(edit self, length: Size, expiry: Day = forever) -> List<NodeIndex> {
+  letters = List.filled_by(length, _ => @node())
+  for n in 1..length {
+    @link(letters[n], letters[n - 1], expiry)
+    @link(letters[n - 1], letters[n], expiry)
+  }
+
+  letters
+}
+
+// Opens a case that links to a node.
+fn Dates.cite(edit self, node: NodeIndex, expiry: Day = forever) -> ignorable NodeIndex {
+  case = @case()
+  @link(case, node, expiry)
+  case
+}
+
+test "a large folder that moves too deep for a climb takes a detour" {
+  var dates = Dates.new(1)
+  (case, folder) = (dates.case(), dates.node())
+  keeper = dates.link(case, folder)
+  last = dates.hang_chain(folder, 1000)
+  dates.link(dates.hang_chain(case, 3 * max_climb), folder)
+  dates.remove_link(keeper)
+  expect dates.loose == [] and dates.chain(last).size == 3 * max_climb + 1001
+}
+
+test "a detour turns a thread around, if another case keeps it just as long" {
+  (expiry, other_expiry) = each((forever, forever), (Day(9), forever), (Day(9), Day(9)))
+  var dates = Dates.new(1)
+  letters = dates.thread(500, expiry)
+  case = dates.cite(letters[5], expiry)
+  dates.cite(letters[0], other_expiry)
+  dates.close_case(case)
+  expect dates.loose == [case] and dates.chain(letters[499]).size == 500
+}
+
+test "a path that ends sooner is no detour" {
+  var dates = Dates.new(1)
+  letters = dates.thread(500)
+  case = dates.cite(letters[5])
+  dates.cite(letters[0], 9)
+  dates.close_case(case)
+  expect letters.all(letter => dates.graph.node(letter).last_day == 9)
+}
+
+test "a case's own loop of papers doesn't use up the search that a large thread needs" {
+  is_own_first = each(false, true)
+  var dates = Dates.new(1)
+  (own, letters) = (dates.thread(100), dates.thread(5000))
+  case = dates.case()
+  for paper in if is_own_first { [own[0], letters[5]] } else { [letters[5], own[0]] } {
+    dates.link(case, paper)
+  }
+
+  dates.cite(letters[0])
+  dates.close_case(case)
+  expect dates.loose == [case] + own
+}
+
+test "no long search is made for a small repair, even beside a large folder that has a spare" {
+  var dates = Dates.new(1)
+  (paper, folder) = (dates.node(), dates.node())
+  case = dates.cite(paper)
+  dates.link(paper, folder)
+  dates.hang_chain(folder, 5000)
+  dates.cite(folder)
+  dates.link(dates.hang_chain(dates.case(), 100), paper)
+  dates.close_case(case)
+  expect dates.loose == [case, paper]
 }
 
 test "a shortlist doesn't grow with the changes, and goes with its node" {
@@ -154,6 +227,23 @@ test "keepers and ranks stay in order through any changes" (seed: u32) {
 
     expect links.all(link => dates.is_respected(link))
     expect nodes.all(node => dates.is_rightly_kept(node))
+  }
+}
+
+// Links are short and mostly tie, so a repair is often large enough for a search.
+test "keepers and ranks stay in order through detours" (seed: u32) {
+  var rng = random.new(seed), dates = Dates.new(1), links = List<LinkIndex>()
+  nodes = dates.thread(20)
+  dates.hang_chain(nodes[rng.below(nodes.size)], 3 * small_repair)
+  case = dates.case()
+  for _ in 0..20 {
+    source = if rng.chance(0.7) { case } else { nodes[rng.below(nodes.size)] }
+    expiry = if rng.chance(0.7) { forever } else { Day(2) }
+    links.push(dates.link(source, nodes[rng.below(nodes.size)], expiry))
+    if links.size > 3 { dates.remove_link(links.swap_remove(rng.below(links.size))) }
+
+    expect dates.graph.links.in_use().all(link => dates.is_respected(link))
+    expect dates.graph.nodes.in_use().all(node => dates.is_rightly_kept(node))
   }
 }
 

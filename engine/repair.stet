@@ -1,8 +1,8 @@
 // Works out new days after a node has lost what kept it.
 //
-// Unless it has a spare link, the node forgets its day and becomes *loose*, and so does each node
-// that had that same day from it. Only then do they look for offers, so none can borrow its old day
-// back from the others.
+// Unless it has a spare link or a detour, the node forgets its day and becomes *loose*, and so does
+// each node that had that same day from it. Only then do they look for offers, so none can borrow
+// its old day back from the others.
 //
 // A node that they kept until an earlier day is only *in doubt*. Days are dealt with from the
 // latest down, so by the time that its own day comes up, its keeper may be good again. Then nothing
@@ -42,6 +42,7 @@ fn Dates.repair(edit self, first: NodeIndex) {
 
   prove every link: LinkIndex { is_respected(@graph, link) }
   @file_unreached()
+  if @searches.day != unreached { @searches = Searches {} }
 }
 
 // Deals with the nodes that have lost this day, which are the loose ones from `start` on. Returns
@@ -90,7 +91,8 @@ fn Dates.replace_keeper(edit self, node: NodeIndex) {
     is_open(@graph, each) == (each != node and is_open(old @graph, each))
   }
 
-  spare = @find_spare(node)
+  var spare = @find_spare(node, node, @graph.node(node).rank)
+  if spare == no_link { spare = @make_spare(node) }
   day = if spare == no_link { unreached } else { @graph.node(node).last_day }
   @graph.set_node(node, day, spare, @graph.node(node).rank)
   if spare == no_link {
@@ -201,7 +203,7 @@ inline fn Dates.resolve_doubt(edit self, day: Day) {
   keeper = @doubts.pop()
   node = @graph.link(keeper).target
 
-  // A node in doubt always has the same keeper, but that's far simpler to test than to prove.
+  // A detour may have given the node another keeper.
   if offer(@graph, keeper) < day and @graph.node(node).keeper == keeper { @replace_keeper(node) }
 }
 

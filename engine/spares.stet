@@ -13,57 +13,64 @@ const max_climb = 16
 type Steps = Int where 0 <= it <= max_climb
 
 // Returns no_link if it finds none. Of a much shared node's links, it tries only the newest, and
-// the one at the top of the shortlist.
-fn Dates.find_spare(edit self, node: NodeIndex) -> LinkIndex {
-  proved require @graph.day(node) > unreached and is_ranked_except(@graph, node)
+// the one at the top of the shortlist. The spare's source is ahead of this rank, and isn't behind
+// `lost`, which is the node itself unless a repair is only being measured.
+fn Dates.find_spare(edit self, node: NodeIndex, lost: NodeIndex, rank: Int) -> LinkIndex {
+  proved require @graph.has_node(node)
+  proved require @graph.day(lost) > unreached and is_ranked_except(@graph, lost)
   claim never panics except [shifted]
   claim terminates
-  claim differs_only_in_ranks(@graph, old @graph) and is_ranked_except(@graph, node)
+  claim differs_only_in_ranks(@graph, old @graph) and is_ranked_except(@graph, lost)
   claim if (old self).lists_offers() { @lists_offers() }
-  claim result == no_link or is_spare(@graph, result, node)
+  claim @graph.rank(lost) == (old @graph).rank(lost)
+  claim result == no_link or (@graph.enters(result, node) and is_spare(@graph, result, lost, rank))
 
   var index = @graph.first_in(node)
   for _ in 0..max_walk {
     if index == no_link { return no_link }
     next = @graph.next_in(index)
     @graph.links.prefetch(next)
-    if @try_as_spare(index, node) { return index }
+    if @try_as_spare(index, lost, rank) { return index }
     index = next
   }
 
   best = @shortlists.best(@graph, node)
-  if best != no_link and @try_as_spare(best, node) { best } else { no_link }
+  if best != no_link and @try_as_spare(best, lost, rank) { best } else { no_link }
 }
 
-inline fn Dates.try_as_spare(edit self, index: LinkIndex, node: NodeIndex) -> Bool {
-  proved require @graph.enters(index, node)
+inline fn Dates.try_as_spare(edit self, index: LinkIndex, node: NodeIndex, rank: Int) -> Bool {
+  proved require @graph.has_link(index)
   proved require @graph.day(node) > unreached and is_ranked_except(@graph, node)
   claim never panics except [shifted]
   claim terminates
   claim differs_only_in_ranks(@graph, old @graph) and is_ranked_except(@graph, node)
-  claim if result { is_spare(@graph, index, node) }
+  claim @graph.rank(node) == (old @graph).rank(node)
+  claim if result { is_spare(@graph, index, node, rank) }
 
   (link, day) = (@graph.link(index), @graph.node(node).last_day)
-  link.expiry >= day and offer(@graph, index) == day and @rank_ahead(link.source, node)
+  link.expiry >= day
+    and offer(@graph, index) == day
+    and @graph.node(link.target).keeper != index
+    and @rank_ahead(link.source, node, rank)
 }
 
-// Tries to show that `source` isn't behind `node`. If its rank is too high for that, this climbs
+// Tries to show that `source` isn't behind `node`. If its own rank isn't below `rank`, this climbs
 // its chain, and lowers the ranks there. That lets a large folder move deeper without a repair.
-fn Dates.rank_ahead(edit self, source: NodeIndex, node: NodeIndex) -> Bool {
+fn Dates.rank_ahead(edit self, source: NodeIndex, node: NodeIndex, rank: Int) -> Bool {
   proved require @graph.has_node(source) and @graph.day(node) > unreached
   proved require is_ranked_except(@graph, node)
   claim never panics except [shifted]
   claim terminates
   claim differs_only_in_ranks(@graph, old @graph) and is_ranked_except(@graph, node)
-  claim if result { is_ahead(@graph, source, node) }
+  claim @graph.rank(node) == (old @graph).rank(node)
+  claim if result { is_ahead(@graph, source, node, rank) }
 
   day = @graph.node(node).last_day
-  rank = @graph.node(node).rank
   var at = source, steps: Steps = 0
   spec var path = List<NodeIndex>()
   while @graph.node(at).last_day == day and @graph.node(at).rank >= shifted(rank, -steps) {
     // The path has one node for each step, and each of them needs a lower rank.
-    invariant steps == path.size and is_climb(@graph, source, node, path)
+    invariant steps == path.size and is_climb(@graph, source, node, rank, path)
     invariant if steps == 0 {
       at == source
     } else {
@@ -87,30 +94,32 @@ fn Dates.rank_ahead(edit self, source: NodeIndex, node: NodeIndex) -> Bool {
     return false
   }
 
-  if steps > 0 { @lower_ranks(source, node, steps, proof_only(path)) }
+  if steps > 0 { @lower_ranks(source, node, rank, steps, proof_only(path)) }
   true
 }
 
-// Ranks `source` just below `node`, its parent just below that, and so on for some steps.
+// Ranks `source` just below `rank`, its parent just below that, and so on for some steps.
 fn Dates.lower_ranks(
   edit self,
   source: NodeIndex,
   node: NodeIndex,
+  rank: Int,
   steps: Steps,
   path: ProofOnly<List<NodeIndex>>,
 ) {
   proved require @graph.day(node) > unreached and is_ranked_except(@graph, node)
-  proved require path.size == steps > 0 and is_climb(@graph, source, node, path)
-  proved require can_take_rank(@graph, path[steps - 1], @graph.rank(node) - steps)
+  proved require path.size == steps > 0 and is_climb(@graph, source, node, rank, path)
+  proved require can_take_rank(@graph, path[steps - 1], rank - steps)
   claim never panics except [shifted]
   claim terminates
   claim differs_only_in_ranks(@graph, old @graph) and is_ranked_except(@graph, node)
-  claim @graph.rank(source) < @graph.rank(node)
+  claim @graph.rank(source) < rank and @graph.rank(node) == (old @graph).rank(node)
 
-  Node { last_day, rank, .. } = @graph.node(node)
+  last_day = @graph.node(node).last_day
   var at = source
   for step in 0..steps {
-    invariant differs_only_in_ranks(@graph, old @graph) and @graph.rank(node) == rank
+    invariant differs_only_in_ranks(@graph, old @graph)
+      and @graph.rank(node) == (old @graph).rank(node)
     invariant every each: NodeIndex { @graph.rank(each) <= (old @graph).rank(each) }
     invariant every i in step..steps { @graph.rank(path[i]) >= rank - i }
     invariant step == steps or at == path[step]

@@ -16,22 +16,37 @@ spec fn differs_only_in_ranks(graph: Graph, before: Graph) -> Bool {
     }
 }
 
-// Whether `node` can take a keeper from `source` without closing a loop.
-spec fn is_ahead(graph: Graph, source: NodeIndex, node: NodeIndex) -> Bool {
-  graph.day(source) != graph.day(node) or graph.rank(source) < graph.rank(node)
+// Whether the days and the open cases are as they were, and no new keeper has stranded its node.
+spec fn is_rerouted(graph: Graph, before: Graph) -> Bool {
+  graph.has_shape_of(before)
+    and graph.total_days() == before.total_days()
+    and has_same_cases(graph, before)
+    and every node: NodeIndex {
+      graph.day(node) == before.day(node)
+        and (graph.keeper(node) == before.keeper(node) or not is_stranded(graph, node))
+    }
 }
 
-spec fn is_spare(graph: Graph, link: LinkIndex, node: NodeIndex) -> Bool {
-  graph.enters(link, node)
-    and offer_of(graph, link) == graph.day(node)
-    and is_ahead(graph, graph.source(link), node)
+// Whether `node`, at this rank, can take a keeper from `source` without closing a loop.
+spec fn is_ahead(graph: Graph, source: NodeIndex, node: NodeIndex, rank: Int) -> Bool {
+  graph.day(source) != graph.day(node) or graph.rank(source) < rank
+}
+
+spec fn is_spare(graph: Graph, link: LinkIndex, node: NodeIndex, rank: Int) -> Bool {
+  offer_of(graph, link) == graph.day(node) and is_ahead(graph, graph.source(link), node, rank)
 }
 
 // Whether these are `source` and its ancestors, as far as they're ranked too high to keep `node`.
-spec fn is_climb(graph: Graph, source: NodeIndex, node: NodeIndex, path: [NodeIndex]) -> Bool {
+spec fn is_climb(
+  graph: Graph,
+  source: NodeIndex,
+  node: NodeIndex,
+  rank: Int,
+  path: [NodeIndex],
+) -> Bool {
   (path.size == 0 or path[0] == source)
     and (every i, at in path {
-      at != node and graph.day(at) == graph.day(node) and graph.rank(at) >= graph.rank(node) - i
+      at != node and graph.day(at) == graph.day(node) and graph.rank(at) >= rank - i
     })
     and every i in 1..path.size {
       graph.keeper(path[i - 1]) != no_link and path[i] == parent(graph, path[i - 1])
