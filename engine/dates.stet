@@ -3,7 +3,7 @@
 // A link *offers* its target the earlier of its own expiry and its source's last day. A node's last
 // day is its best offer, and the link that made it is its *keeper*. Following keepers backward
 // always ends at an open case, which is why a loop can't keep itself.
-part detours, freeing, repair, rules, shortlists, spares, withdrawing
+part detours, freeing, leads, repair, rules, shortlists, spares, withdrawing
 part proofs/advancing, proofs/falling, proofs/rising, proofs/searching
 
 import ./calendar { Calendar }
@@ -188,6 +188,8 @@ pub fn Dates.open_case(edit self, node: NodeIndex) {
   }
 
   if @graph.node(node).last_day == forever {
+    @shortlists.note_links_back(@graph, node)
+
     // It keeps its rank, which is below those of the nodes that it keeps.
     @graph.set_node(node, forever, no_link, @graph.node(node).rank)
     return

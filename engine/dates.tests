@@ -173,6 +173,55 @@ test "no long search is made for a small repair, even beside a large folder that
   expect dates.loose == [case, paper]
 }
 
+// Adds pages that a folder links to, and that link back to it.
+fn Dates.fill(edit self, folder: NodeIndex, count: Size) -> List<NodeIndex> {
+  pages = List.filled_by(count, _ => @hang_chain(folder, 1))
+  for page in pages { @link(page, folder) }
+  pages
+}
+
+type Citing = link | paper | extension | reopening | opening_the_page
+
+test "a large folder is handed from page to page, however a case comes to cite them" {
+  (citing, attachments) = (each(Citing.all), each(0, 2 * max_walk))
+  var dates = Dates.new(1)
+  pages = dates.fill(dates.node(), 1000)
+  cited = [500, 3, 700, 500].map(n => pages[n])
+  for page in cited {
+    for _ in 0..attachments { dates.hang_chain(page, 1) }
+  }
+
+  var case = dates.cite(pages[0])
+  for page in cited {
+    next = if citing is :opening_the_page { page } else { dates.node() }
+    if citing is not :reopening { dates.open_case(next) }
+    match citing {
+      :link | :reopening => dates.link(next, page)
+      :paper => dates.link(dates.hang_chain(next, 1), page)
+      :extension => dates.extend_link(dates.link(next, page, 9), forever)
+      :opening_the_page => {}
+    }
+
+    if citing is :reopening { dates.open_case(next) }
+    dates.close_case(replace(edit case, next))
+    expect dates.loose.size <= if citing is :paper { 2 } else { 1 }
+    expect dates.graph.node(pages[1]).last_day == forever
+  }
+}
+
+test "a search gets past a folder's newest leads, if they come to nothing" {
+  var dates = Dates.new(1)
+  pages = dates.fill(dates.node(), 5000)
+  case = dates.cite(pages[0])
+  dates.cite(pages[1])
+  for page in pages.last_items(3 * max_walk) {
+    for _ in 0..max_walk { dates.hang_chain(page, 1) }
+  }
+
+  dates.close_case(case)
+  expect dates.loose == [case]
+}
+
 test "a shortlist doesn't grow with the changes, and goes with its node" {
   var dates = Dates.new(1)
   (case, form) = (dates.case(), dates.node())
@@ -182,6 +231,7 @@ test "a shortlist doesn't grow with the changes, and goes with its node" {
     dates.remove_link(dates.link(case, form))
     dates.remove_link(dates.link(case, form, 5))
     expect (dates.shortlists.by_node.get(form)?.listings.size else 0) <= 2 * crowd
+    expect (dates.shortlists.by_node.get(form)?.leads.size else 0) <= 2 * crowd
   }
 
   dates.remove_link(dates.link(case, form))

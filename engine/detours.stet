@@ -24,7 +24,7 @@ type Searches {
 }
 
 // A node whose links a search has yet to try, and the rank that it would need on a detour.
-type Visit { node: NodeIndex, rank: Int }
+type Visit { node: NodeIndex, rank: Int, leads_tried: Size = 0 }
 
 // Makes a spare for a node by way of a detour, or returns no_link.
 inline fn Dates.make_spare(edit self, lost: NodeIndex) -> LinkIndex {
@@ -71,7 +71,7 @@ fn Dates.find_detour(edit self, lost: NodeIndex) -> List<LinkIndex> {
     invariant every _, link in onward { @graph.has_link(link) }
     decreases Int.max_value() - @searches.steps
 
-    links = newest_links_to(@graph, visit.node)
+    links = @links_to_try(visit)
     if not @spend(links.size + 1, lost) { return [] }
     for link in links {
       invariant every each in visits.items() { @graph.has_node(each.node) }
@@ -90,61 +90,36 @@ fn Dates.find_detour(edit self, lost: NodeIndex) -> List<LinkIndex> {
 
       visits.push_back(Visit { node: source, rank: shifted(visit.rank, -1) })
     }
+
+    // A much shared node takes turns with those found through it, since one of them may be near a
+    // case.
+    if links.size >= max_walk and Size.of(visit.leads_tried + max_walk) is some(leads_tried) {
+      visits.push_back(Visit { ..visit, leads_tried })
+    }
   }
 
   for node, _ in onward { @searches.hopeless.add(node) }
   []
 }
 
-// Whether a link is a *lead*, which could be part of a detour. It offers the very day that its
-// target has, and its source isn't a dead end, to which only that target links.
-inline fn is_lead(graph: Graph, index: LinkIndex) -> Bool {
-  proved require graph.has_link(index)
-  claim never panics
-
-  link = graph.link(index)
-  day = graph.node(link.target).last_day
-  if link.expiry < day or offer(graph, index) != day { return false }
-
-  way_in = graph.first_in(link.source)
-  way_in == no_link
-    or way_in != graph.node(link.source).keeper
-    or graph.next_in(way_in) != no_link
-    or graph.link(way_in).source != link.target
-}
-
-// Most nodes that lose their keepers have no lead, and this is all that detours cost them.
-inline fn may_have_lead(graph: Graph, node: NodeIndex) -> Bool {
-  proved require graph.has_node(node)
+// Lists a node's links. Of a much shared node's, it lists only its keeper and its next few leads.
+fn Dates.links_to_try(edit self, visit: Visit) -> List<LinkIndex> {
+  proved require @graph.has_node(visit.node)
   claim never panics
   claim terminates
+  claim if (old self).lists_offers() { @lists_offers() }
+  claim every link in result { @graph.has_link(link) }
 
-  var index = graph.first_in(node)
-  for _ in 0..max_walk {
-    if index == no_link { return false }
-    if is_lead(graph, index) { return true }
-    index = graph.next_in(index)
-  }
-
-  true
-}
-
-// Lists a node's links. Of a much shared node's, it lists only the newest, and its keeper.
-fn newest_links_to(graph: Graph, node: NodeIndex) -> List<LinkIndex> {
-  proved require graph.has_node(node)
-  claim never panics
-  claim terminates
-  claim every link in result { graph.has_link(link) }
-
-  var links = List<LinkIndex>(), index = graph.first_in(node)
+  var links = List<LinkIndex>(), index = @graph.first_in(visit.node)
   for _ in 0..max_walk {
     if index == no_link { return links }
     links.push(index)
-    index = graph.next_in(index)
+    index = @graph.next_in(index)
   }
 
-  keeper = graph.node(node).keeper
-  if graph.leads_to(keeper, node) { links.push(keeper) }
+  links = @shortlists.newest_leads(@graph, visit.node, visit.leads_tried)
+  keeper = @graph.node(visit.node).keeper
+  if @graph.leads_to(keeper, visit.node) { links.push(keeper) }
   links
 }
 
@@ -202,7 +177,7 @@ fn Dates.change_keeper(edit self, index: LinkIndex, rank: Int, lost: ProofOnly<N
 }
 
 // Counts some steps of a search, and returns whether it's worth going on. A day's searches never
-// take more than half as many steps as the repair has been seen to need.
+// take more than a quarter as many steps as the repair has been seen to need.
 fn Dates.spend(edit self, steps: Size, lost: NodeIndex) -> Bool {
   proved require @graph.day(lost) > unreached and is_ranked_except(@graph, lost)
   claim never panics except [shifted]
@@ -214,8 +189,8 @@ fn Dates.spend(edit self, steps: Size, lost: NodeIndex) -> Bool {
   @searches.steps = Size.of(@searches.steps + steps) else return false
   if @searches.steps <= @searches.allowance { return true }
 
-  needed = max(8 * @searches.steps, small_repair)
-  @searches.allowance = needed / 2
+  needed = max(32 * @searches.steps, small_repair)
+  @searches.allowance = needed / 4
   @searches.have_given_up = not @repair_would_take(needed, lost)
   not @searches.have_given_up
 }

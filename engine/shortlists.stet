@@ -18,6 +18,8 @@ fn comes_first(a: Listing, b: Listing) -> Bool {
 
 type Shortlist {
   listings: Heap<Listing> = Heap(),
+  // The links that may be worth trying for a detour, roughly oldest first. See leads.stet.
+  leads: List<LinkIndex> = [],
   // How many more offers it will take. After that it's thrown away, so that old ones can't pile up.
   // This starts as the node's number of links, so those offers pay for making the next one.
   room: Size,
@@ -86,6 +88,22 @@ inline fn Shortlists.note(edit self, graph: Graph, link: LinkIndex) {
     if each == link or (old self).knows(graph, each) { @knows(graph, each) }
   }
 
+  if @by_node.is_empty() { return }
+  @add(graph, link)
+
+  target = graph.link(link).target
+  Node { last_day, keeper, .. } = graph.node(target)
+  if keeper != link and offer(graph, link) == last_day { @note_links_back(graph, target) }
+}
+
+inline fn Shortlists.add(edit self, graph: Graph, link: LinkIndex) {
+  proved require graph.has_link(link)
+  claim never panics
+  claim terminates
+  claim every each: LinkIndex {
+    if each == link or (old self).knows(graph, each) { @knows(graph, each) }
+  }
+
   target = graph.link(link).target
   edit shortlist = @by_node.get(target) else return
   if shortlist.room == 0 { return @forget(target) }
@@ -138,6 +156,7 @@ fn Shortlist.add(edit self, graph: Graph, index: LinkIndex) {
   source = graph.node(graph.link(index).source)
   rank = if source.last_day > day { Int.min_value() } else { source.rank }
   @listings.push(Listing { link: index, day, rank }, comes_first)
+  @leads.push(index)
 }
 
 fn Shortlist.best(edit self, graph: Graph, node: NodeIndex) -> LinkIndex {
