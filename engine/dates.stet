@@ -13,6 +13,10 @@ import ./lists
 import ./offers { Offers }
 import ./slots { Handle }
 
+// How far a node is first ranked after its parent. That leaves room to put others between them
+// without lowering the rank of every node before them.
+const rank_gap = 8
+
 pub type Dates {
   pub readonly graph: Graph,
   // Each node is filed under its last day, and each link under its expiry.
@@ -321,7 +325,7 @@ inline fn Dates.consider(edit self, index: LinkIndex, day: Day) {
 
   link = @graph.link(index)
   if day > @graph.node(link.target).last_day {
-    @settle(link.target, day, index, shifted(@graph.node(link.source).rank, 1))
+    @settle(link.target, day, index, shifted(@graph.node(link.source).rank, rank_gap))
   }
 }
 

@@ -162,5 +162,5 @@ fn main() {
 
   withdraw_a_thread()
   cite_pages_of_a_folder()
-  for place in [20, 1000] { insert_into_a_row(place) }
+  for place in [20, 1000, 500_000] { insert_into_a_row(place) }
 }
