@@ -93,7 +93,7 @@ fn one_large_folder() {
   for n in 0..size { store.link(folder, store.add(n), Expiry.indefinite()) }
   timed("extend its link", size, "a date", () => store.extend(hold, Expiry.indefinite()))
 
-  // From the 16th level on, a move takes a repair.
+  // From the 16th level on, a move takes a detour.
   var parent = case
   for name in ["move it a level deeper, which changes no date", "the same, from 16 levels down"] {
     timed(name, 15, "each", () => {

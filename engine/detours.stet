@@ -189,6 +189,7 @@ fn Dates.spend(edit self, steps: Size, lost: NodeIndex) -> Bool {
   @searches.steps = Size.of(@searches.steps + steps) else return false
   if @searches.steps <= @searches.allowance { return true }
 
+  // Measuring starts over each time, so it looks far enough ahead for eight times as many steps.
   needed = max(32 * @searches.steps, small_repair)
   @searches.allowance = needed / 4
   @searches.have_given_up = not @repair_would_take(needed, lost)
@@ -222,13 +223,13 @@ fn Dates.repair_would_take(edit self, steps: Int, lost: NodeIndex) -> Bool {
 
       lowest = min(above, @graph.node(child).rank)
       is_kept = @graph.node(child).keeper == index and @graph.node(child).last_day == last_day
-      if is_kept and child != lost and @graph.first_out(child) != no_link {
-        if @find_spare(child, lost, lowest) == no_link {
-          walks.push((@graph.first_out(child), lowest))
-        }
+      first = @graph.first_out(child)
+      if is_kept and child != lost and first != no_link {
+        if @find_spare(child, lost, lowest) == no_link { walks.push((first, lowest)) }
       }
     }
 
+    // The loose nodes count too, as a small node's detour may be the way to a large one beside it.
     if walks.is_empty() and loose_left > 0 {
       loose_left -= 1
       node = @loose[loose_left]

@@ -7,7 +7,7 @@
 part of dates
 
 // The most steps that one climb may take, and that all of a repair's failed climbs may add up to.
-// This only affects speed, since a node whose spare is missed gets its day back from the repair.
+// This only affects speed, since a spare that's missed is left to a detour, or else to the repair.
 const max_climb = 16
 
 type Steps = Int where 0 <= it <= max_climb
@@ -38,6 +38,7 @@ fn Dates.find_spare(edit self, node: NodeIndex, lost: NodeIndex, rank: Int) -> L
   if best != no_link and @try_as_spare(best, lost, rank) { best } else { no_link }
 }
 
+// A node that's only being measured still has its keeper, which isn't worth a climb.
 inline fn Dates.try_as_spare(edit self, index: LinkIndex, node: NodeIndex, rank: Int) -> Bool {
   proved require @graph.has_link(index)
   proved require @graph.day(node) > unreached and is_ranked_except(@graph, node)
