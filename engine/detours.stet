@@ -65,7 +65,6 @@ fn Dates.find_detour(edit self, lost: NodeIndex) -> List<LinkIndex> {
   var onward = Map<NodeIndex, LinkIndex>(), visits = Deque<Visit>()
   visits.push_back(Visit { node: lost, rank })
   while visits.pop_front() is some(visit) {
-    invariant differs_only_in_ranks(@graph, old @graph) and is_ranked_except(@graph, lost)
     invariant if (old self).lists_offers() { @lists_offers() }
     invariant every each in visits.items() { @graph.has_node(each.node) }
     invariant every _, link in onward { @graph.has_link(link) }

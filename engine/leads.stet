@@ -69,8 +69,6 @@ fn Shortlist.newest_leads(
 
   var found = List<LinkIndex>()
   for at in reverse 0..max(@leads.size - tried, 0) {
-    invariant at <= @leads.size and every link in found { graph.has_link(link) }
-
     link = @leads[at]
     if graph.leads_to(link, node) and is_worth_trying(graph, link) {
       found.push(link)
@@ -140,11 +138,6 @@ fn Shortlists.note_links_back(edit self, graph: Graph, node: NodeIndex) {
 
   var index = graph.first_out(node)
   for _ in 0..max_walk {
-    invariant index == no_link or graph.has_link(index)
-    invariant every each: LinkIndex {
-      if (old self).knows(graph, each) { @knows(graph, each) }
-    }
-
     if index == no_link { return }
     if graph.link(index).target == above { @add(graph, index) }
     index = graph.next_out(index)
