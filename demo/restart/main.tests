@@ -9,6 +9,25 @@ test "the next start has the same cases, under the same ids" with scenarios {
   })
 }
 
+fn saved_bytes() -> List<u8> {
+  scenarios.main_host().edit_disk(disk => copy disk.files["store.save"])
+}
+
+test "after an older save is put back, a new case doesn't get a lost one's id" with scenarios {
+  with_program(() => {
+    audit = run_command("audit").stdout
+    backup = saved_bytes()
+    opened = run_command("appeal").stdout
+    write_file("store.save", backup)
+    restored = run_command("inquiry").stdout
+
+    [_, appeal] = opened.lines() else panic("there's the audit and the appeal")
+    [first, inquiry] = restored.lines() else panic("there's the audit and the inquiry")
+    expect "{first}\n" == audit and inquiry.ends_with(" is the inquiry")
+    expect inquiry.cut(' ').0 != appeal.cut(' ').0
+  })
+}
+
 test "a damaged save stops the program, and isn't replaced" with scenarios {
   with_program(() => {
     write_file("store.save", "lapse")
