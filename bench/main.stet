@@ -2,23 +2,19 @@
 import lapse { Collector, Expiry, LinkId, ObjectId }
 import random
 import time { Date }
+import ../test/helpers { after, lasting, time_of }
 
 const size = 1_000_000
 const start = Date { year: 2027, month: 1, day: 1 }
 const ten_years = 3653
 
-fn after(days: Int) -> Date {
-  start.plus_days(days) else panic("that's only a few years away")
-}
-
 fn random_expiry(edit rng: random.Rng) -> Expiry {
-  if rng.chance(0.3) { Expiry.indefinite() } else { Expiry.through(after(rng.below(ten_years))) }
+  if rng.chance(0.3) { Expiry.indefinite() } else { lasting(start, rng.below(ten_years)) }
 }
 
-fn timed<E>(name: Str, count: Int, unit: Str, work: fn() fails E) fails E {
-  began = Clock.monotonic()
-  work()
-  micros = (Clock.monotonic() - began).micros()
+// Prints a row of the results: the time of the work, and its share for each of `count` units.
+fn report<E>(name: Str, count: Int, unit: Str, work: fn() fails E) fails E {
+  micros = time_of(work).micros()
   each = (micros * 1000 / count).with_commas()
   Console.print(
     "  {name.pad_end(44)}{"{micros / 1000}".pad_start(6)} ms {each.pad_start(9)} ns {unit}"
@@ -30,13 +26,13 @@ fn tangle() {
   Console.print("A random tangle, with 1,000 cases and three links for each object")
   var rng = random.new(1), store = Collector<Int>.new(start, store_number: 1)
   var objects = List<ObjectId>(), links = List<LinkId>()
-  timed("add objects", size, "each", () => {
+  report("add objects", size, "each", () => {
     for n in 0..size {
       objects.push(if n < 1000 { store.add_case(n) } else { store.add(n) })
     }
   })
 
-  timed("add links", 3 * size, "each", () => {
+  report("add links", 3 * size, "each", () => {
     for _ in 0..3 * size {
       (source, target) = (objects[rng.below(size)], objects[rng.below(size)])
       links.push(store.link(source, target, random_expiry(edit rng)))
@@ -44,20 +40,20 @@ fn tangle() {
   })
 
   rng.shuffle(edit links)
-  timed("extend links", size / 10, "each", () => {
+  report("extend links", size / 10, "each", () => {
     for link in links.last_items(size / 10) { store.extend(link, Expiry.indefinite()) }
   })
 
-  timed("remove links", size / 2, "each", () => {
+  report("remove links", size / 2, "each", () => {
     for link in links.first_items(size / 2) { store.unlink(link) }
   })
 
-  timed("close cases", 500, "each", () => {
+  report("close cases", 500, "each", () => {
     for id in objects.first_items(500) { store.close_case(id) }
   })
 
-  timed("advance ten years, a day at a time", size, "an object", () => {
-    for day in 1..=ten_years { _ = store.advance(after(day)) }
+  report("advance ten years, a day at a time", size, "an object", () => {
+    for day in 1..=ten_years { _ = store.advance(after(start, day)) }
   })
 }
 
@@ -68,7 +64,7 @@ fn office() {
   var store = Collector<Int>.new(start, store_number: 1)
   var cases = List<ObjectId>()
   form = store.add(0)
-  timed("add objects and their links", size, "an object", () => {
+  report("add objects and their links", size, "an object", () => {
     for n in 0..size / 10 {
       (case, folder) = (store.add_case(n), store.add(n))
       cases.push(case)
@@ -78,25 +74,25 @@ fn office() {
     }
   })
 
-  timed("close every case, newest first", cases.size, "each", () => {
+  report("close every case, newest first", cases.size, "each", () => {
     for id in reverse cases { store.close_case(id) }
   })
 
-  timed("free everything", size, "an object", () => { _ = store.advance(after(1)) })
+  report("free everything", size, "an object", () => { _ = store.advance(after(start, 1)) })
 }
 
 fn one_large_folder() {
   Console.print("One folder that holds everything")
   var store = Collector<Int>.new(start, store_number: 1)
   (case, folder) = (store.add_case(0), store.add(0))
-  var hold = store.link(case, folder, Expiry.through(after(1)))
+  var hold = store.link(case, folder, lasting(start, 1))
   for n in 0..size { store.link(folder, store.add(n), Expiry.indefinite()) }
-  timed("extend its link", size, "a date", () => store.extend(hold, Expiry.indefinite()))
+  report("extend its link", size, "a date", () => store.extend(hold, Expiry.indefinite()))
 
   // From the 16th level on, a move takes a detour.
   var parent = case
   for name in ["move it a level deeper, which changes no date", "the same, from 16 levels down"] {
-    timed(name, 15, "each", () => {
+    report(name, 15, "each", () => {
       for n in 0..15 {
         shelf = store.add(n)
         store.link(parent, shelf, Expiry.indefinite())
@@ -106,8 +102,8 @@ fn one_large_folder() {
     })
   }
 
-  store.link(case, folder, Expiry.through(after(5)))
-  timed("fall back on a shorter link", size, "a date", () => store.unlink(hold))
+  store.link(case, folder, lasting(start, 5))
+  report("fall back on a shorter link", size, "a date", () => store.unlink(hold))
 }
 
 fn one_long_chain() {
@@ -119,18 +115,18 @@ fn one_long_chain() {
     links.push(store.link(objects[n], objects[n + 1], Expiry.indefinite()))
   }
 
-  timed("replace a link, which changes no date", 100, "each", () => {
+  report("replace a link, which changes no date", 100, "each", () => {
     for n in 0..size by size / 100 {
       store.link(objects[n], objects[n + 1], Expiry.indefinite())
       store.unlink(links[n])
     }
   })
 
-  timed("show the chain", size, "a link", () => {
+  report("show the chain", size, "a link", () => {
     if store.chain(objects[size])?.links.size != size { panic("the chain has every link") }
   })
 
-  timed("withdraw its case", size, "an object", () => { _ = store.withdraw(objects[0]) })
+  report("withdraw its case", size, "an object", () => { _ = store.withdraw(objects[0]) })
 }
 
 // No other link is as good as the one that's removed. The first removal makes the form's shortlist.
@@ -139,15 +135,15 @@ fn one_shared_form() {
   var store = Collector<Int>.new(start, store_number: 1)
   form = store.add(0)
   for n in 0..size {
-    store.link(store.add_case(n), form, Expiry.through(after(n % ten_years)))
+    store.link(store.add_case(n), form, lasting(start, n % ten_years))
   }
 
   case = store.add_case(0)
-  timed("add and remove a link that outlasts the rest", 1, "once", () => {
+  report("add and remove a link that outlasts the rest", 1, "once", () => {
     store.unlink(store.link(case, form, Expiry.indefinite()))
   })
 
-  timed("do that again and again", 3 * size, "each", () => {
+  report("do that again and again", 3 * size, "each", () => {
     for _ in 0..3 * size { store.unlink(store.link(case, form, Expiry.indefinite())) }
   })
 }

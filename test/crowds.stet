@@ -3,6 +3,7 @@
 import lapse { Collector, Expiry, LinkId, ObjectId }
 import random
 import time { Date }
+import ./helpers { after, lasting, quickest_round }
 
 const today = Date { year: 2027, month: 1, day: 1 }
 const busy_objects = 6
@@ -16,10 +17,8 @@ const most_slowdown = 20
 // There are few days, so that chains often tie. The last one stands for "indefinitely".
 const last = 6
 
-fn after(days: Int) -> Date { today.plus_days(days) else panic("tests stay near today") }
-
 fn expiry_of(day: Int) -> Expiry {
-  if day == last { Expiry.indefinite() } else { Expiry.through(after(day)) }
+  if day == last { Expiry.indefinite() } else { lasting(today, day) }
 }
 
 type Office {
@@ -80,18 +79,16 @@ fn Office.change(edit self) {
 
 fn Office.wind_up(edit self) {
   kept = @busy.filter(id => @store.last_day(id) == Expiry.indefinite())
-  _ = @store.advance(after(last))
+  _ = @store.advance(after(today, last))
   if @busy.filter(id => @store.has(id)) != kept { panic("only what's kept indefinitely is left") }
 }
 
 // Returns the time of the quickest round, in microseconds.
-fn quickest_round(seed: Int, crowd: Int) -> Int {
-  var office = Office.new(seed, crowd), quickest = Int.max_value()
-  for _ in 0..rounds {
-    began = Clock.monotonic()
+fn time_changes(seed: Int, crowd: Int) -> Int {
+  var office = Office.new(seed, crowd)
+  quickest = quickest_round(rounds, _ => {
     for _ in 0..changes_per_round { office.change() }
-    quickest = min(quickest, (Clock.monotonic() - began).micros())
-  }
+  })
 
   office.wind_up()
   quickest
@@ -99,7 +96,7 @@ fn quickest_round(seed: Int, crowd: Int) -> Int {
 
 fn main() {
   for seed in 0..30 {
-    (few, many) = (quickest_round(seed, 100), quickest_round(seed, 50_000))
+    (few, many) = (time_changes(seed, 100), time_changes(seed, 50_000))
     Console.print("office {seed} took {few} µs with small crowds, {many} µs with large ones")
     if many > most_slowdown * max(few, 1) { panic("a change slows down with links that it leaves") }
   }

@@ -3,14 +3,11 @@
 import lapse { Collector, Expiry }
 import random
 import time { Date }
+import ./helpers { lasting }
 
 const size = 1_000_000
 const first_day = Date { year: 2027, month: 1, day: 8 }
 const limit = 5s
-
-fn after(days: Int) -> Expiry {
-  Expiry.through(first_day.plus_days(days) else panic("that's before the year 9999"))
-}
 
 fn new_store() -> Collector<Int> { Collector.new(first_day, store_number: 1) }
 
@@ -18,7 +15,7 @@ fn one_loop() -> Collector<Int> {
   var store = new_store()
   objects = List.filled_by(size, n => store.add(n))
   for n in 0..size {
-    store.link(objects[n], objects[(n + 1) % size], after(2 * size - n))
+    store.link(objects[n], objects[(n + 1) % size], lasting(first_day, 2 * size - n))
   }
 
   store.open_case(objects[0])
@@ -28,7 +25,10 @@ fn one_loop() -> Collector<Int> {
 fn one_shared_form() -> Collector<Int> {
   var store = new_store()
   form = store.add(0)
-  for n in 0..size { store.link(store.add_case(n), form, after(n % 3653)) }
+  for n in 0..size {
+    store.link(store.add_case(n), form, lasting(first_day, n % 3653))
+  }
+
   store
 }
 
@@ -36,7 +36,11 @@ fn tangle() -> Collector<Int> {
   var rng = random.new(1), store = new_store()
   objects = List.filled_by(size, n => store.add(n))
   for _ in 0..3 * size {
-    store.link(objects[rng.below(size)], objects[rng.below(size)], after(rng.below(3653)))
+    store.link(
+      objects[rng.below(size)],
+      objects[rng.below(size)],
+      lasting(first_day, rng.below(3653)),
+    )
   }
 
   for id in objects[..1000] { store.open_case(id) }
@@ -50,7 +54,7 @@ fn rising_holds() -> Collector<Int> {
   chain = List.filled_by(size / 2, n => store.add(n))
   for n in 1..chain.size { store.link(chain[n - 1], chain[n], Expiry.indefinite()) }
   cases = List.filled_by(size / 2, n => store.add(n))
-  for n, case in cases { store.link(case, chain[0], after(n)) }
+  for n, case in cases { store.link(case, chain[0], lasting(first_day, n)) }
   for case in reverse cases { store.open_case(case) }
   store
 }

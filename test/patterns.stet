@@ -4,6 +4,7 @@
 import lapse { Collector, Expiry, ObjectId }
 import random
 import time { Date }
+import ./helpers { Order, time_of }
 
 const today = Date { year: 2027, month: 1, day: 8 }
 const year_end = Date { year: 2027, month: 12, day: 31 }
@@ -23,8 +24,6 @@ type Step =
   | forward(Pair)
   | file_in_folder(paper: Int)
   | cite(paper: Int)
-
-type Order = oldest_first | newest_first | shuffled
 
 data Pattern { papers: Int, steps: List<Step>, expiry: Expiry, order: Order }
 
@@ -101,21 +100,13 @@ fn Office.insert_after(edit self, paper: ObjectId, edit rng: random.Rng) {
 
 fn Office.time_to_load(self) -> Duration {
   save = @store.save(_ => [])
-  began = Clock.monotonic()
-  _ = Collector<Int>.load(save, 1, _ => 0)
-  Clock.monotonic() - began
+  time_of(() => { _ = Collector<Int>.load(save, 1, _ => 0) })
 }
 
 // Closes every case but the last, and inserts a paper after every tenth.
 fn try_pattern(seed: Int) {
   var rng = random.new(seed), office = Office.new(Pattern.draw(edit rng))
-  var closing = copy office.cases[..copies - 1]
-  match office.pattern.order {
-    :oldest_first => {}
-    :newest_first => closing.reverse()
-    :shuffled => rng.shuffle(edit closing)
-  }
-
+  closing = office.pattern.order.arrange(office.cases[..copies - 1], edit rng)
   load = office.time_to_load()
   began = Clock.monotonic()
   for n, case in closing {

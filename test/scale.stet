@@ -4,19 +4,14 @@
 import lapse { Collector, Expiry, LinkId, ObjectId }
 import random
 import time { Date }
+import ./helpers { after, check, lasting }
 
 const first_day = Date { year: 2027, month: 1, day: 1 }
 const indefinite = Int.max_value()
 const unreached = -1
 
-fn date_of(day: Int) -> Date { first_day.plus_days(day) else panic("tests stay near today") }
-
 fn expiry_of(day: Int) -> Expiry {
-  if day == indefinite { Expiry.indefinite() } else { Expiry.through(date_of(day)) }
-}
-
-fn check(holds: Bool, rule: Str) {
-  if not holds { panic("broken: {rule}") }
+  if day == indefinite { Expiry.indefinite() } else { lasting(first_day, day) }
 }
 
 // How a store is grown. Links reach at most `span` places, so a small span makes long chains, and
@@ -128,7 +123,7 @@ fn Run.check_chain(self, chain: lapse.Chain, place: Int, last: Int) {
 fn Run.advance(edit self, days: Int) {
   last = @compare()
   today = @today + days
-  freed = @store.advance(date_of(today))
+  freed = @store.advance(after(first_day, today))
   check(freed.size == last.count(day => day < today), "all that's due is freed")
   for each in freed {
     check(last[each.value] < today, "nothing is freed early")

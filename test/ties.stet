@@ -3,31 +3,13 @@
 import lapse { Collector, Expiry, LinkId, ObjectId }
 import random
 import time { Date }
+import ./helpers { Order, check, timed }
 
 const today = Date { year: 2027, month: 1, day: 8 }
 const tomorrow = Date { year: 2027, month: 1, day: 9 }
 const indefinite = Expiry.indefinite()
 const year_end = Expiry.through(Date { year: 2027, month: 12, day: 31 })
 
-fn check(holds: Bool, rule: Str) {
-  if not holds { panic("broken: {rule}") }
-}
-
-// Makes a change for each number below `count`, and stops as soon as they've taken too long.
-fn timed<E>(name: Str, limit: Duration, count: Int, change: fn(Int) fails E) fails E {
-  began = Clock.monotonic()
-  for n in 0..count {
-    change(n)
-    if Clock.monotonic() - began >= limit {
-      Console.print("{name}: {limit} passed after {n} of {count}")
-      panic("changes that move no last day are slow")
-    }
-  }
-
-  Console.print("{name}: {(Clock.monotonic() - began).ms()} ms")
-}
-
-type Order = oldest_first | newest_first | shuffled
 type Making = letter_first | case_first | reloaded
 
 type Thread {
@@ -79,13 +61,8 @@ fn Thread.one_way(cases: Int, letters_each: Int, cited: [Int]) -> Thread {
 }
 
 fn close_all_but_the_last(take thread: Thread, name: Str, order: Order) {
-  var closing = copy thread.cases[..thread.cases.size - 1], rng = random.new(1)
-  match order {
-    :oldest_first => {}
-    :newest_first => closing.reverse()
-    :shuffled => rng.shuffle(edit closing)
-  }
-
+  var rng = random.new(1)
+  closing = order.arrange(thread.cases[..thread.cases.size - 1], edit rng)
   timed("Closing {name}, {order}", 2s, closing.size, n => thread.store.close_case(closing[n]))
   check(thread.letters.all(id => thread.store.last_day(id) == thread.expiry), "letters are kept")
 

@@ -2,22 +2,11 @@
 // store holds, and a case that holds everything has to take under five seconds.
 import lapse { Collector, Expiry, ObjectId }
 import time { Date }
+import ./helpers { check, timed }
 
 const size = 1_000_000
 const small_cases = 10_000
 const today = Date { year: 2027, month: 1, day: 8 }
-
-fn check(holds: Bool, rule: Str) {
-  if not holds { panic("broken: {rule}") }
-}
-
-fn timed<E>(name: Str, limit: Duration, work: fn() fails E) fails E {
-  began = Clock.monotonic()
-  work()
-  taken = Clock.monotonic() - began
-  Console.print("{name}: {taken.ms()} ms")
-  check(taken < limit, "it takes under {limit}")
-}
 
 // Six objects, of which the audit holds the receipt and the letter.
 type Office { store: Collector<Text>, audit: ObjectId, appeal: ObjectId, letter: ObjectId }
@@ -34,20 +23,21 @@ fn Office.new() -> Office {
   Office { store, audit, appeal, letter }
 }
 
-// Each case has two papers of its own, and also links to the shared objects.
-fn Office.withdraw_small_cases(edit self, shared: [ObjectId]) {
-  for _ in 0..small_cases {
-    case = @store.add_case("mistake")
-    for _ in 0..2 { @store.link(case, @store.add("paper"), Expiry.indefinite()) }
-    for id in shared { @store.link(case, id, Expiry.indefinite()) }
-    check(@store.withdraw(case).size == 3, "a case and its own papers are freed")
-  }
+// The case has two papers of its own, and also links to the shared objects.
+fn Office.withdraw_a_small_case(edit self, shared: [ObjectId]) {
+  case = @store.add_case("mistake")
+  for _ in 0..2 { @store.link(case, @store.add("paper"), Expiry.indefinite()) }
+  for id in shared { @store.link(case, id, Expiry.indefinite()) }
+  check(@store.withdraw(case).size == 3, "a case and its own papers are freed")
 }
 
 fn among_strays() {
   var office = Office.new()
   for _ in 0..size { _ = office.store.add("stray") }
-  timed("Small cases among objects with no links", 1s, () => office.withdraw_small_cases([]))
+  timed("Small cases among objects with no links", 1s, small_cases, _ => {
+    office.withdraw_a_small_case([])
+  })
+
   check(office.store.size == 1_000_006, "the rest stays")
 }
 
@@ -62,8 +52,8 @@ fn beside_a_large_case() {
     office.store.link(page, form, Expiry.through(today))
   }
 
-  timed("Small cases that share with a large one", 1s, () => {
-    office.withdraw_small_cases([office.appeal, form])
+  timed("Small cases that share with a large one", 1s, small_cases, _ => {
+    office.withdraw_a_small_case([office.appeal, form])
   })
 
   check(office.store.size == 1_000_007, "the rest stays")
@@ -79,7 +69,7 @@ fn one_long_row() {
     end = next
   }
 
-  timed("A case with a million pages in a row", 5s, () => {
+  timed("A case with a million pages in a row", 5s, count: 1, _ => {
     check(office.store.withdraw(office.audit).size == 1_000_003, "the whole case is freed")
   })
 
@@ -96,7 +86,7 @@ fn one_tangled_folder() {
     office.store.link(page, office.letter, Expiry.indefinite())
   }
 
-  timed("A case with a million pages in loops", 5s, () => {
+  timed("A case with a million pages in loops", 5s, count: 1, _ => {
     check(office.store.withdraw(office.audit).size == 1_000_003, "the whole case is freed")
   })
 

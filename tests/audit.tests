@@ -1,4 +1,4 @@
-// The small store that the tests of saves and ids start from.
+// Helpers for this folder's tests, and the small store that those of saves and ids start from.
 import lapse { Collector, Expiry, LinkId, ObjectId }
 import time { Date }
 

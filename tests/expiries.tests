@@ -1,9 +1,6 @@
 import lapse { Collector, Expiry }
 import time { Date }
-
-fn date(text: Str) -> Date { Date.parse(text) else panic("{text} isn't a date") }
-
-fn through(text: Str) -> Expiry { Expiry.through(date(text)) }
+import ./audit { date, through }
 
 test "expiries sort by date, with indefinite last" {
   latest_first = [

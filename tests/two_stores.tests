@@ -1,8 +1,6 @@
 // Two stores that were filled in the same way, so that their ids would match if anything could.
 import lapse { Collector, Expiry, LinkId, ObjectId }
-import time { Date }
-
-fn date(text: Str) -> Date { Date.parse(text) else panic("{text} isn't a date") }
+import ./audit { date, through }
 
 // A store with one open case, which holds one document indefinitely.
 type Region { store: Collector<Text>, case: ObjectId, document: ObjectId, hold: LinkId }
@@ -17,8 +15,6 @@ fn Region.new(store_number: u32, case_name: Str, document_name: Str) -> Region {
 fn north_and_south() -> (Region, Region) {
   (Region.new(1, "audit", "receipt"), Region.new(2, "appeal", "letter"))
 }
-
-fn through(text: Str) -> Expiry { Expiry.through(date(text)) }
 
 test "closing another store's case frees nothing here" {
   var (north, south) = north_and_south()
