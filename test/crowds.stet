@@ -21,7 +21,7 @@ fn expiry_of(day: Int) -> Expiry {
   if day == last { Expiry.indefinite() } else { lasting(today, day) }
 }
 
-type Office {
+type CrowdedStore {
   rng: random.Rng,
   store: Collector<Int> = Collector.new(today, store_number: 1),
   busy: List<ObjectId> = [],
@@ -29,7 +29,7 @@ type Office {
 }
 
 // Adds an object that no change will touch. It has no chain, or else one of any length.
-fn Office.add_bystander(edit self, latest: Int) -> ObjectId {
+fn CrowdedStore.add_bystander(edit self, latest: Int) -> ObjectId {
   if @rng.chance(0.3) { return @store.add(0) }
 
   var end = @store.add_case(0)
@@ -45,23 +45,23 @@ fn Office.add_bystander(edit self, latest: Int) -> ObjectId {
 }
 
 // Gives each busy object a crowd of links from a few bystanders.
-fn Office.new(seed: Int, crowd: Int) -> Office {
-  var office = Office { rng: random.new(seed) }, crowd_rng = random.new(seed)
+fn CrowdedStore.new(seed: Int, crowd: Int) -> CrowdedStore {
+  var crowded = CrowdedStore { rng: random.new(seed) }, crowd_rng = random.new(seed)
   for _ in 0..busy_objects {
-    target = office.store.add(0)
-    office.busy.push(target)
-    latest = office.rng.between(0, last)
-    sources = List.filled_by(4, _ => office.add_bystander(latest))
+    target = crowded.store.add(0)
+    crowded.busy.push(target)
+    latest = crowded.rng.between(0, last)
+    sources = List.filled_by(4, _ => crowded.add_bystander(latest))
     for _ in 0..crowd {
       source = sources[crowd_rng.below(sources.size)]
-      office.store.link(source, target, expiry_of(crowd_rng.between(0, last)))
+      crowded.store.link(source, target, expiry_of(crowd_rng.between(0, last)))
     }
   }
 
-  office
+  crowded
 }
 
-fn Office.change(edit self) {
+fn CrowdedStore.change(edit self) {
   (a, b) = (@busy[@rng.below(busy_objects)], @busy[@rng.below(busy_objects)])
   if @links.size < 2 * busy_objects {
     @links.push(@store.link(a, b, expiry_of(min(@rng.below(2 * last), last))))
@@ -77,7 +77,7 @@ fn Office.change(edit self) {
   }
 }
 
-fn Office.wind_up(edit self) {
+fn CrowdedStore.wind_up(edit self) {
   kept = @busy.filter(id => @store.last_day(id) == Expiry.indefinite())
   _ = @store.advance(after(today, last))
   if @busy.filter(id => @store.has(id)) != kept { panic("only what's kept indefinitely is left") }
@@ -85,19 +85,19 @@ fn Office.wind_up(edit self) {
 
 // Returns the time of the quickest round, in microseconds.
 fn time_changes(seed: Int, crowd: Int) -> Int {
-  var office = Office.new(seed, crowd)
+  var crowded = CrowdedStore.new(seed, crowd)
   quickest = quickest_round(rounds, _ => {
-    for _ in 0..changes_per_round { office.change() }
+    for _ in 0..changes_per_round { crowded.change() }
   })
 
-  office.wind_up()
+  crowded.wind_up()
   quickest
 }
 
 fn main() {
   for seed in 0..30 {
     (few, many) = (time_changes(seed, 100), time_changes(seed, 50_000))
-    Console.print("office {seed} took {few} µs with small crowds, {many} µs with large ones")
+    Console.print("seed {seed} took {few} µs with small crowds, {many} µs with large ones")
     if many > most_slowdown * max(few, 1) { panic("a change slows down with links that it leaves") }
   }
 }

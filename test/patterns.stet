@@ -53,21 +53,21 @@ fn Pair.draw(edit rng: random.Rng, papers: Int) -> Pair {
   Pair { source: rng.below(papers), target: rng.below(papers) }
 }
 
-type Office {
+type PatternedStore {
   pattern: Pattern,
   store: Collector<Int> = Collector.new(today, store_number: 1),
   cases: List<ObjectId> = [],
   papers: List<ObjectId> = [],
 }
 
-fn Office.new(take pattern: Pattern) -> Office {
-  var office = Office { pattern }
-  folder = office.store.add(0)
-  for _ in 0..copies { office.add_copy(folder) }
-  office
+fn PatternedStore.new(take pattern: Pattern) -> PatternedStore {
+  var patterned = PatternedStore { pattern }
+  folder = patterned.store.add(0)
+  for _ in 0..copies { patterned.add_copy(folder) }
+  patterned
 }
 
-fn Office.add_copy(edit self, folder: ObjectId) {
+fn PatternedStore.add_copy(edit self, folder: ObjectId) {
   (case, expiry) = (@store.add_case(0), @pattern.expiry)
   own = List.filled_by(@pattern.papers, n => @store.add(n))
   before = if @papers.is_empty() { copy own } else { copy @papers.last_items(own.size) }
@@ -89,7 +89,7 @@ fn Office.add_copy(edit self, folder: ObjectId) {
 }
 
 // Puts a new paper into the middle of one of this paper's links.
-fn Office.insert_after(edit self, paper: ObjectId, edit rng: random.Rng) {
+fn PatternedStore.insert_after(edit self, paper: ObjectId, edit rng: random.Rng) {
   links = @store.links_from(paper)
   (link, added) = (links[rng.below(links.size)], @store.add(0))
   @store.link(paper, added, link.expiry)
@@ -98,32 +98,34 @@ fn Office.insert_after(edit self, paper: ObjectId, edit rng: random.Rng) {
   @papers.push(added)
 }
 
-fn Office.time_to_load(self) -> Duration {
+fn PatternedStore.time_to_load(self) -> Duration {
   save = @store.save(_ => [])
   time_of(() => { _ = Collector<Int>.load(save, 1, _ => 0) })
 }
 
 // Closes every case but the last, and inserts a paper after every tenth.
 fn try_pattern(seed: Int) {
-  var rng = random.new(seed), office = Office.new(Pattern.draw(edit rng))
-  closing = office.pattern.order.arrange(office.cases[..copies - 1], edit rng)
-  load = office.time_to_load()
+  var rng = random.new(seed), patterned = PatternedStore.new(Pattern.draw(edit rng))
+  closing = patterned.pattern.order.arrange(patterned.cases[..copies - 1], edit rng)
+  load = patterned.time_to_load()
   began = Clock.monotonic()
   for n, case in closing {
-    office.store.close_case(case)
+    patterned.store.close_case(case)
     if n % 10 == 0 {
-      office.insert_after(office.papers[rng.below(office.papers.size)], edit rng)
+      patterned.insert_after(patterned.papers[rng.below(patterned.papers.size)], edit rng)
     }
 
     if Clock.monotonic() - began > load * most_loads {
-      Console.print("pattern {seed} ran out of time after {n} of {copies} cases: {office.pattern}")
+      Console.print(
+        "pattern {seed} ran out of time after {n} of {copies} cases: {patterned.pattern}"
+      )
       panic("a change slows down with documents whose last days it leaves alone")
     }
   }
 
   taken = Clock.monotonic() - began
   Console.print("pattern {seed} took {taken.ms()} ms to change, and {load.ms()} ms to load")
-  if office.papers.any(id => office.store.last_day(id) != office.pattern.expiry) {
+  if patterned.papers.any(id => patterned.store.last_day(id) != patterned.pattern.expiry) {
     panic("the last case keeps every paper")
   }
 }

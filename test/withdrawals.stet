@@ -9,9 +9,9 @@ const small_cases = 10_000
 const today = Date { year: 2027, month: 1, day: 8 }
 
 // Six objects, of which the audit holds the receipt and the letter.
-type Office { store: Collector<Text>, audit: ObjectId, appeal: ObjectId, letter: ObjectId }
+type TwoCases { store: Collector<Text>, audit: ObjectId, appeal: ObjectId, letter: ObjectId }
 
-fn Office.new() -> Office {
+fn TwoCases.new() -> TwoCases {
   var store = Collector<Text>.new(today, store_number: 1)
   (audit, appeal) = (store.add_case("audit"), store.add_case("appeal"))
   (receipt, letter, notice) = (store.add("receipt"), store.add("letter"), store.add("notice"))
@@ -20,11 +20,11 @@ fn Office.new() -> Office {
   store.link(receipt, letter, Expiry.indefinite())
   store.link(letter, receipt, Expiry.indefinite())
   store.link(appeal, notice, Expiry.through(today))
-  Office { store, audit, appeal, letter }
+  TwoCases { store, audit, appeal, letter }
 }
 
 // The case has two papers of its own, and also links to the shared objects.
-fn Office.withdraw_a_small_case(edit self, shared: [ObjectId]) {
+fn TwoCases.withdraw_a_small_case(edit self, shared: [ObjectId]) {
   case = @store.add_case("mistake")
   for _ in 0..2 { @store.link(case, @store.add("paper"), Expiry.indefinite()) }
   for id in shared { @store.link(case, id, Expiry.indefinite()) }
@@ -32,65 +32,65 @@ fn Office.withdraw_a_small_case(edit self, shared: [ObjectId]) {
 }
 
 fn among_strays() {
-  var office = Office.new()
-  for _ in 0..size { _ = office.store.add("stray") }
+  var cases = TwoCases.new()
+  for _ in 0..size { _ = cases.store.add("stray") }
   timed("Small cases among objects with no links", 1s, small_cases, _ => {
-    office.withdraw_a_small_case([])
+    cases.withdraw_a_small_case([])
   })
 
-  check(office.store.size == 1_000_006, "the rest stays")
+  check(cases.store.size == 1_000_006, "the rest stays")
 }
 
 // The appeal holds a million pages, which all link to one form. Each small case links to the appeal
 // and to the form, whose last day it changes.
 fn beside_a_large_case() {
-  var office = Office.new()
-  form = office.store.add("form")
+  var cases = TwoCases.new()
+  form = cases.store.add("form")
   for _ in 0..size {
-    page = office.store.add("page")
-    office.store.link(office.appeal, page, Expiry.indefinite())
-    office.store.link(page, form, Expiry.through(today))
+    page = cases.store.add("page")
+    cases.store.link(cases.appeal, page, Expiry.indefinite())
+    cases.store.link(page, form, Expiry.through(today))
   }
 
   timed("Small cases that share with a large one", 1s, small_cases, _ => {
-    office.withdraw_a_small_case([office.appeal, form])
+    cases.withdraw_a_small_case([cases.appeal, form])
   })
 
-  check(office.store.size == 1_000_007, "the rest stays")
-  check(office.store.last_day(form) == Expiry.through(today), "the form has its own day back")
+  check(cases.store.size == 1_000_007, "the rest stays")
+  check(cases.store.last_day(form) == Expiry.through(today), "the form has its own day back")
 }
 
 fn one_long_row() {
-  var office = Office.new()
-  var end = office.letter
+  var cases = TwoCases.new()
+  var end = cases.letter
   for _ in 0..size {
-    next = office.store.add("page")
-    office.store.link(end, next, Expiry.indefinite())
+    next = cases.store.add("page")
+    cases.store.link(end, next, Expiry.indefinite())
     end = next
   }
 
   timed("A case with a million pages in a row", 5s, count: 1, _ => {
-    check(office.store.withdraw(office.audit).size == 1_000_003, "the whole case is freed")
+    check(cases.store.withdraw(cases.audit).size == 1_000_003, "the whole case is freed")
   })
 
-  check(office.store.size == 3, "the rest stays")
+  check(cases.store.size == 3, "the rest stays")
 }
 
 // Every page is led to twice, and leads back to the letter.
 fn one_tangled_folder() {
-  var office = Office.new()
+  var cases = TwoCases.new()
   for _ in 0..size {
-    page = office.store.add("page")
-    office.store.link(office.audit, page, Expiry.through(today))
-    office.store.link(office.letter, page, Expiry.indefinite())
-    office.store.link(page, office.letter, Expiry.indefinite())
+    page = cases.store.add("page")
+    cases.store.link(cases.audit, page, Expiry.through(today))
+    cases.store.link(cases.letter, page, Expiry.indefinite())
+    cases.store.link(page, cases.letter, Expiry.indefinite())
   }
 
   timed("A case with a million pages in loops", 5s, count: 1, _ => {
-    check(office.store.withdraw(office.audit).size == 1_000_003, "the whole case is freed")
+    check(cases.store.withdraw(cases.audit).size == 1_000_003, "the whole case is freed")
   })
 
-  check(office.store.size == 3, "the rest stays")
+  check(cases.store.size == 3, "the rest stays")
 }
 
 fn main() {

@@ -3,7 +3,7 @@ import ./audit { date, load, save, through }
 
 // An audit that was opened by mistake, with a receipt and a letter that refer to each other. The
 // appeal holds the notice through today, and nothing holds the draft.
-type Office {
+type MistakenAudit {
   store: Collector<Text>,
   audit: ObjectId,
   appeal: ObjectId,
@@ -15,7 +15,7 @@ type Office {
   audit_links: List<LinkId>,
 }
 
-fn Office.new() -> Office {
+fn MistakenAudit.new() -> MistakenAudit {
   var store = Collector<Text>.new(date("2027-01-08"), store_number: 1)
   (audit, appeal) = (store.add_case("audit"), store.add_case("appeal"))
   (receipt, letter) = (store.add("receipt"), store.add("letter"))
@@ -27,7 +27,7 @@ fn Office.new() -> Office {
   ]
 
   store.link(appeal, notice, through("2027-01-08"))
-  Office { store, audit, appeal, receipt, letter, notice, draft, audit_links }
+  MistakenAudit { store, audit, appeal, receipt, letter, notice, draft, audit_links }
 }
 
 fn freed_today(id: ObjectId, value: Str) -> Freed<Text> {
@@ -36,122 +36,125 @@ fn freed_today(id: ObjectId, value: Str) -> Freed<Text> {
 
 fn by_value(freed: [Freed<Text>]) -> List<Freed<Text>> { freed.sorted_by(each => each.value[..]) }
 
-fn Office.withdraw_audit(edit self) -> List<Freed<Text>> { by_value(@store.withdraw(@audit)) }
+fn MistakenAudit.withdraw_audit(edit self) -> List<Freed<Text>> {
+  by_value(@store.withdraw(@audit))
+}
 
-fn Office.advance(edit self) -> List<Freed<Text>> { by_value(@store.advance(date("2027-01-09"))) }
+fn MistakenAudit.advance(edit self) -> List<Freed<Text>> {
+  by_value(@store.advance(date("2027-01-09")))
+}
 
-fn Office.whole_audit(self) -> List<Freed<Text>> {
+fn MistakenAudit.whole_audit(self) -> List<Freed<Text>> {
   [freed_today(@audit, "audit"), freed_today(@letter, "letter"), freed_today(@receipt, "receipt")]
 }
 
-fn Office.names(self, ids: [ObjectId]) -> List<Text> {
+fn MistakenAudit.names(self, ids: [ObjectId]) -> List<Text> {
   ids.map(id => @store.get(id) else panic("it's in the store")).sorted()
 }
 
 test "a withdrawal frees the case and its documents at once" {
-  var office = Office.new()
-  expect office.withdraw_audit() == office.whole_audit()
+  var ours = MistakenAudit.new()
+  expect ours.withdraw_audit() == ours.whole_audit()
 
-  store = office.store
-  for id in [office.audit, office.receipt, office.letter] {
+  store = ours.store
+  for id in [ours.audit, ours.receipt, ours.letter] {
     expect not store.has(id) and store.get(id) is none and store.last_day(id) is none
   }
 
-  expect office.audit_links.all(id => store.get_link(id) is none)
+  expect ours.audit_links.all(id => store.get_link(id) is none)
   expect store.today() == date("2027-01-08") and store.size == 3
-  expect office.names(store.objects()) == ["appeal", "draft", "notice"]
-  expect store.open_cases() == [office.appeal]
+  expect ours.names(store.objects()) == ["appeal", "draft", "notice"]
+  expect store.open_cases() == [ours.appeal]
 }
 
 test "what was withdrawn doesn't come due, and the rest still does" {
-  var office = Office.new()
-  _ = office.withdraw_audit()
-  expect office.names(office.store.due_before(date("2027-01-09"))) == ["draft", "notice"]
-  expect office.advance()
-    == [freed_today(office.draft, "draft"), freed_today(office.notice, "notice")]
+  var ours = MistakenAudit.new()
+  _ = ours.withdraw_audit()
+  expect ours.names(ours.store.due_before(date("2027-01-09"))) == ["draft", "notice"]
+  expect ours.advance() == [freed_today(ours.draft, "draft"), freed_today(ours.notice, "notice")]
 }
 
 test "an object with no chain neither saves a document nor goes with it" {
-  var office = Office.new()
-  draft = office.draft
-  office.store.link(draft, office.receipt, Expiry.indefinite())
-  expect office.withdraw_audit() == office.whole_audit()
-  expect office.store.has(draft)
-  expect office.store.links_from(draft).is_empty() and office.store.links_to(draft).is_empty()
+  var ours = MistakenAudit.new()
+  draft = ours.draft
+  ours.store.link(draft, ours.receipt, Expiry.indefinite())
+  expect ours.withdraw_audit() == ours.whole_audit()
+  expect ours.store.has(draft)
+  expect ours.store.links_from(draft).is_empty() and ours.store.links_to(draft).is_empty()
 
-  office.store.link(office.appeal, draft, through("2027-12-31"))
-  expect office.store.last_day(draft) == through("2027-12-31")
-  expect office.store.advance(date("2027-12-31")).map(freed => freed.id) == [office.notice]
-  expect office.store.advance(date("2028-01-01")).map(freed => freed.id) == [draft]
+  ours.store.link(ours.appeal, draft, through("2027-12-31"))
+  expect ours.store.last_day(draft) == through("2027-12-31")
+  expect ours.store.advance(date("2027-12-31")).map(freed => freed.id) == [ours.notice]
+  expect ours.store.advance(date("2028-01-01")).map(freed => freed.id) == [draft]
 }
 
 test "a document that was detached earlier in the day stays until tomorrow" {
-  var office = Office.new()
-  office.store.unlink(office.audit_links[0])
-  expect office.withdraw_audit() == [freed_today(office.audit, "audit")]
-  expect office.store.last_day(office.receipt) == through("2027-01-08")
-  expect office.store.last_day(office.letter) == through("2027-01-08")
-  expect office.advance().map(freed => freed.value) == ["draft", "letter", "notice", "receipt"]
+  var ours = MistakenAudit.new()
+  ours.store.unlink(ours.audit_links[0])
+  expect ours.withdraw_audit() == [freed_today(ours.audit, "audit")]
+  expect ours.store.last_day(ours.receipt) == through("2027-01-08")
+  expect ours.store.last_day(ours.letter) == through("2027-01-08")
+  expect ours.advance().map(freed => freed.value) == ["draft", "letter", "notice", "receipt"]
 }
 
 test "only an open case of this store can be withdrawn" {
-  var office = Office.new()
-  expect office.store.withdraw(office.receipt) fails :not_an_open_case
-  office.store.close_case(office.audit)
-  closed = save(office.store)
-  expect office.store.withdraw(office.audit) fails :not_an_open_case
-  expect office.store.size == 6 and save(office.store) == closed
+  var ours = MistakenAudit.new()
+  expect ours.store.withdraw(ours.receipt) fails :not_an_open_case
+  ours.store.close_case(ours.audit)
+  closed = save(ours.store)
+  expect ours.store.withdraw(ours.audit) fails :not_an_open_case
+  expect ours.store.size == 6 and save(ours.store) == closed
 
-  office.store.open_case(office.audit)
-  expect office.withdraw_audit() == office.whole_audit()
-  expect office.store.withdraw(office.audit) fails :no_such_object
+  ours.store.open_case(ours.audit)
+  expect ours.withdraw_audit() == ours.whole_audit()
+  expect ours.store.withdraw(ours.audit) fails :no_such_object
 
   var other = Collector<Text>.new(date("2027-01-08"), store_number: 2)
-  expect other.withdraw(office.appeal) fails :other_store
+  expect other.withdraw(ours.appeal) fails :other_store
 }
 
 test "only a save from before a withdrawal still holds the papers" {
-  var office = Office.new()
-  before = save(office.store)
-  _ = office.withdraw_audit()
-  expect before.contains("receipt") and not save(office.store).contains("receipt")
+  var ours = MistakenAudit.new()
+  before = save(ours.store)
+  _ = ours.withdraw_audit()
+  expect before.contains("receipt") and not save(ours.store).contains("receipt")
 
-  for n in 0..100 { _ = office.store.add("note {n}") }
-  later = load(save(office.store), 1)
+  for n in 0..100 { _ = ours.store.add("note {n}") }
+  later = load(save(ours.store), 1)
   expect later.size == 103
-  expect not [office.audit, office.receipt, office.letter].any(id => later.has(id))
+  expect not [ours.audit, ours.receipt, ours.letter].any(id => later.has(id))
 
-  office.store = load(before, 2)
-  expect office.store.is_open_case(office.audit)
-  expect office.withdraw_audit() == office.whole_audit()
+  ours.store = load(before, 2)
+  expect ours.store.is_open_case(ours.audit)
+  expect ours.withdraw_audit() == ours.whole_audit()
 }
 
 test "a document that another open case leads to stays, for as long as that case keeps it" {
-  var office = Office.new()
+  var ours = MistakenAudit.new()
   expiry = each(through("2027-01-08"), through("2027-03-31"), Expiry.indefinite())
-  office.store.link(office.appeal, office.letter, expiry)
-  office.store.link(office.audit, office.draft, Expiry.indefinite())
-  expect office.withdraw_audit()
-    == [freed_today(office.audit, "audit"), freed_today(office.draft, "draft")]
+  ours.store.link(ours.appeal, ours.letter, expiry)
+  ours.store.link(ours.audit, ours.draft, Expiry.indefinite())
+  expect ours.withdraw_audit()
+    == [freed_today(ours.audit, "audit"), freed_today(ours.draft, "draft")]
 
-  for id in [office.letter, office.receipt] {
-    expect office.store.last_day(id) == expiry
-    expect office.store.chain(id)?.open_case == office.appeal
+  for id in [ours.letter, ours.receipt] {
+    expect ours.store.last_day(id) == expiry
+    expect ours.store.chain(id)?.open_case == ours.appeal
   }
 }
 
 test "another open case that the withdrawn one leads to stays, with its documents" {
-  var office = Office.new()
-  office.store.link(office.letter, office.appeal, Expiry.indefinite())
-  expect office.withdraw_audit() == office.whole_audit()
-  expect office.store.open_cases() == [office.appeal] and office.store.has(office.notice)
-  expect office.store.links_to(office.appeal).is_empty()
+  var ours = MistakenAudit.new()
+  ours.store.link(ours.letter, ours.appeal, Expiry.indefinite())
+  expect ours.withdraw_audit() == ours.whole_audit()
+  expect ours.store.open_cases() == [ours.appeal] and ours.store.has(ours.notice)
+  expect ours.store.links_to(ours.appeal).is_empty()
 }
 
 test "a case that another open case leads to is only closed" {
-  var office = Office.new()
-  office.store.link(office.notice, office.audit, Expiry.indefinite())
-  expect office.withdraw_audit() == []
-  expect office.store.size == 6 and office.store.open_cases() == [office.appeal]
-  expect office.store.last_day(office.letter) == through("2027-01-08")
+  var ours = MistakenAudit.new()
+  ours.store.link(ours.notice, ours.audit, Expiry.indefinite())
+  expect ours.withdraw_audit() == []
+  expect ours.store.size == 6 and ours.store.open_cases() == [ours.appeal]
+  expect ours.store.last_day(ours.letter) == through("2027-01-08")
 }
