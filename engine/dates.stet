@@ -3,7 +3,7 @@
 // A link *offers* its target the earlier of its own expiry and its source's last day. A node's last
 // day is its best offer, and the link that made it is its *keeper*. Following keepers backward
 // always ends at an open case, which is why a loop can't keep itself.
-part detours, freeing, leads, repair, rules, shortlists, spares, withdrawing
+part detours, freeing, leads, measuring, repair, rules, shortlists, spares, withdrawing
 part proofs/advancing, proofs/falling, proofs/rising, proofs/searching
 
 import ./calendar { Calendar }

@@ -194,49 +194,3 @@ fn Dates.spend(edit self, steps: Size, lost: NodeIndex) -> Bool {
   @searches.have_given_up = not @repair_would_take(needed, lost)
   not @searches.have_given_up
 }
-
-// Whether a repair with no detours would take this many steps. This goes through what the lost node
-// and the loose ones keep until its day, but takes no day away.
-fn Dates.repair_would_take(edit self, steps: Int, lost: NodeIndex) -> Bool {
-  proved require @graph.day(lost) > unreached and is_ranked_except(@graph, lost)
-  claim never panics except [shifted]
-  claim terminates
-  claim differs_only_in_ranks(@graph, old @graph) and is_ranked_except(@graph, lost)
-  claim if (old self).lists_offers() { @lists_offers() }
-
-  Node { last_day, rank, .. } = @graph.node(lost)
-  climb_allowance = @climb_allowance
-
-  // Each walk has the next of a node's links, and the lowest rank on the way down to that node. A
-  // spare that isn't ahead of that rank might be lost in its turn.
-  var walks: List<(LinkIndex, Int)> = [(@graph.first_out(lost), rank)], loose_left = @loose.size
-  for _ in 0..steps {
-    invariant differs_only_in_ranks(@graph, old @graph) and is_ranked_except(@graph, lost)
-    invariant if (old self).lists_offers() { @lists_offers() }
-    invariant every walk in walks { walk.0 == no_link or @graph.has_link(walk.0) }
-
-    (index, above) = walks.pop() else break
-    if index != no_link {
-      (next, child) = (@graph.next_out(index), @graph.link(index).target)
-      if next != no_link { walks.push((next, above)) }
-
-      lowest = min(above, @graph.node(child).rank)
-      is_kept = @graph.node(child).keeper == index and @graph.node(child).last_day == last_day
-      first = @graph.first_out(child)
-      if is_kept and child != lost and first != no_link {
-        if @find_spare(child, lost, lowest) == no_link { walks.push((first, lowest)) }
-      }
-    }
-
-    // The loose nodes count too, as a small node's detour may be the way to a large one beside it.
-    if walks.is_empty() and loose_left > 0 {
-      loose_left -= 1
-      node = @loose[loose_left]
-      is_loose = @graph.nodes.is_in_use(node) and @graph.node(node).last_day == unreached
-      walks.push((if is_loose { @graph.first_out(node) } else { no_link }, rank))
-    }
-  }
-
-  @climb_allowance = climb_allowance
-  not walks.is_empty()
-}

@@ -91,7 +91,7 @@ fn Dates.replace_keeper(edit self, node: NodeIndex) {
     is_open(@graph, each) == (each != node and is_open(old @graph, each))
   }
 
-  var spare = @find_spare(node, node, @graph.node(node).rank)
+  var spare = @find_spare(node)
   if spare == no_link { spare = @make_spare(node) }
   day = if spare == no_link { unreached } else { @graph.node(node).last_day }
   @graph.set_node(node, day, spare, @graph.node(node).rank)

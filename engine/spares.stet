@@ -12,20 +12,20 @@ const max_climb = 16
 
 type Steps = Int where 0 <= it <= max_climb
 
-// Returns no_link if it finds none. Of a much shared node's links, it tries only the newest, and
-// the one at the top of the shortlist. The spare's source is ahead of this rank, and isn't behind
-// `lost`, which is the node itself unless a repair is only being measured.
-fn Dates.find_spare(edit self, node: NodeIndex, lost: NodeIndex, rank: Int) -> LinkIndex {
-  proved require @graph.has_node(node)
+// Returns a spare for the node that has lost its keeper, or no_link if it finds none. Of a much
+// shared node's links, it tries only the newest, and the one at the top of the shortlist.
+fn Dates.find_spare(edit self, lost: NodeIndex) -> LinkIndex {
   proved require @graph.day(lost) > unreached and is_ranked_except(@graph, lost)
   claim never panics except [shifted]
   claim terminates
   claim differs_only_in_ranks(@graph, old @graph) and is_ranked_except(@graph, lost)
   claim if (old self).lists_offers() { @lists_offers() }
   claim @graph.rank(lost) == (old @graph).rank(lost)
-  claim result == no_link or (@graph.enters(result, node) and is_spare(@graph, result, lost, rank))
+  claim result == no_link
+    or (@graph.enters(result, lost) and is_spare(@graph, result, lost, @graph.rank(lost)))
 
-  var index = @graph.first_in(node)
+  rank = @graph.node(lost).rank
+  var index = @graph.first_in(lost)
   for _ in 0..max_walk {
     if index == no_link { return no_link }
     next = @graph.next_in(index)
@@ -34,44 +34,41 @@ fn Dates.find_spare(edit self, node: NodeIndex, lost: NodeIndex, rank: Int) -> L
     index = next
   }
 
-  best = @shortlists.best(@graph, node)
+  best = @shortlists.best(@graph, lost)
   if best != no_link and @try_as_spare(best, lost, rank) { best } else { no_link }
 }
 
-// A node that's only being measured still has its keeper, which isn't worth a climb.
-inline fn Dates.try_as_spare(edit self, index: LinkIndex, node: NodeIndex, rank: Int) -> Bool {
+// Tries to show that a link offers the lost node's day, from a source that's ahead of this rank.
+inline fn Dates.try_as_spare(edit self, index: LinkIndex, lost: NodeIndex, rank: Int) -> Bool {
   proved require @graph.has_link(index)
-  proved require @graph.day(node) > unreached and is_ranked_except(@graph, node)
+  proved require @graph.day(lost) > unreached and is_ranked_except(@graph, lost)
   claim never panics except [shifted]
   claim terminates
-  claim differs_only_in_ranks(@graph, old @graph) and is_ranked_except(@graph, node)
-  claim @graph.rank(node) == (old @graph).rank(node)
-  claim if result { is_spare(@graph, index, node, rank) }
+  claim differs_only_in_ranks(@graph, old @graph) and is_ranked_except(@graph, lost)
+  claim @graph.rank(lost) == (old @graph).rank(lost)
+  claim if result { is_spare(@graph, index, lost, rank) }
 
-  (link, day) = (@graph.link(index), @graph.node(node).last_day)
-  link.expiry >= day
-    and offer(@graph, index) == day
-    and @graph.node(link.target).keeper != index
-    and @rank_ahead(link.source, node, rank)
+  (link, day) = (@graph.link(index), @graph.node(lost).last_day)
+  link.expiry >= day and offer(@graph, index) == day and @rank_ahead(link.source, lost, rank)
 }
 
-// Tries to show that `source` isn't behind `node`. If its own rank isn't below `rank`, this climbs
+// Tries to show that `source` isn't behind `lost`. If its own rank isn't below `rank`, this climbs
 // its chain, and lowers the ranks there. That lets a large folder move deeper without a repair.
-fn Dates.rank_ahead(edit self, source: NodeIndex, node: NodeIndex, rank: Int) -> Bool {
-  proved require @graph.has_node(source) and @graph.day(node) > unreached
-  proved require is_ranked_except(@graph, node)
+fn Dates.rank_ahead(edit self, source: NodeIndex, lost: NodeIndex, rank: Int) -> Bool {
+  proved require @graph.has_node(source) and @graph.day(lost) > unreached
+  proved require is_ranked_except(@graph, lost)
   claim never panics except [shifted]
   claim terminates
-  claim differs_only_in_ranks(@graph, old @graph) and is_ranked_except(@graph, node)
-  claim @graph.rank(node) == (old @graph).rank(node)
-  claim if result { is_ahead(@graph, source, node, rank) }
+  claim differs_only_in_ranks(@graph, old @graph) and is_ranked_except(@graph, lost)
+  claim @graph.rank(lost) == (old @graph).rank(lost)
+  claim if result { is_ahead(@graph, source, lost, rank) }
 
-  day = @graph.node(node).last_day
+  day = @graph.node(lost).last_day
   var at = source, steps: Steps = 0
   spec var path = List<NodeIndex>()
   while @graph.node(at).last_day == day and @graph.node(at).rank >= shifted(rank, -steps) {
     // The path has one node for each step, and each of them needs a lower rank.
-    invariant steps == path.size and is_climb(@graph, source, node, rank, path)
+    invariant steps == path.size and is_climb(@graph, source, lost, rank, path)
     invariant if steps == 0 {
       at == source
     } else {
@@ -80,7 +77,7 @@ fn Dates.rank_ahead(edit self, source: NodeIndex, node: NodeIndex, rank: Int) ->
 
     decreases max_climb - steps
 
-    if at == node or steps == @climb_allowance {
+    if at == lost or steps == @climb_allowance {
       @climb_allowance -= steps
       return false
     }
@@ -95,7 +92,7 @@ fn Dates.rank_ahead(edit self, source: NodeIndex, node: NodeIndex, rank: Int) ->
     return false
   }
 
-  if steps > 0 { @lower_ranks(source, node, rank, steps, proof_only(path)) }
+  if steps > 0 { @lower_ranks(source, lost, rank, steps, proof_only(path)) }
   true
 }
 
@@ -103,30 +100,30 @@ fn Dates.rank_ahead(edit self, source: NodeIndex, node: NodeIndex, rank: Int) ->
 fn Dates.lower_ranks(
   edit self,
   source: NodeIndex,
-  node: NodeIndex,
+  lost: NodeIndex,
   rank: Int,
   steps: Steps,
   path: ProofOnly<List<NodeIndex>>,
 ) {
-  proved require @graph.day(node) > unreached and is_ranked_except(@graph, node)
-  proved require path.size == steps > 0 and is_climb(@graph, source, node, rank, path)
+  proved require @graph.day(lost) > unreached and is_ranked_except(@graph, lost)
+  proved require path.size == steps > 0 and is_climb(@graph, source, lost, rank, path)
   proved require can_take_rank(@graph, path[steps - 1], rank - steps)
   claim never panics except [shifted]
   claim terminates
-  claim differs_only_in_ranks(@graph, old @graph) and is_ranked_except(@graph, node)
-  claim @graph.rank(source) < rank and @graph.rank(node) == (old @graph).rank(node)
+  claim differs_only_in_ranks(@graph, old @graph) and is_ranked_except(@graph, lost)
+  claim @graph.rank(source) < rank and @graph.rank(lost) == (old @graph).rank(lost)
 
-  last_day = @graph.node(node).last_day
+  last_day = @graph.node(lost).last_day
   var at = source
   for step in 0..steps {
     invariant differs_only_in_ranks(@graph, old @graph)
-      and @graph.rank(node) == (old @graph).rank(node)
+      and @graph.rank(lost) == (old @graph).rank(lost)
     invariant every each: NodeIndex { @graph.rank(each) <= (old @graph).rank(each) }
     invariant every i in step..steps { @graph.rank(path[i]) >= rank - i }
     invariant step == steps or at == path[step]
     invariant step == 0 or @graph.rank(source) < rank
     invariant every each: NodeIndex {
-      each == node
+      each == lost
         or is_ranked_at(@graph, each)
         or (0 < step < steps and each == path[step - 1] and @graph.rank(each) == rank - step)
     }

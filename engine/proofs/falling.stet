@@ -27,26 +27,26 @@ spec fn is_rerouted(graph: Graph, before: Graph) -> Bool {
     }
 }
 
-// Whether `node`, at this rank, can take a keeper from `source` without closing a loop.
-spec fn is_ahead(graph: Graph, source: NodeIndex, node: NodeIndex, rank: Int) -> Bool {
-  graph.day(source) != graph.day(node) or graph.rank(source) < rank
+// Whether `lost`, at this rank, can take a keeper from `source` without closing a loop.
+spec fn is_ahead(graph: Graph, source: NodeIndex, lost: NodeIndex, rank: Int) -> Bool {
+  graph.day(source) != graph.day(lost) or graph.rank(source) < rank
 }
 
-spec fn is_spare(graph: Graph, link: LinkIndex, node: NodeIndex, rank: Int) -> Bool {
-  offer_of(graph, link) == graph.day(node) and is_ahead(graph, graph.source(link), node, rank)
+spec fn is_spare(graph: Graph, link: LinkIndex, lost: NodeIndex, rank: Int) -> Bool {
+  offer_of(graph, link) == graph.day(lost) and is_ahead(graph, graph.source(link), lost, rank)
 }
 
-// Whether these are `source` and its ancestors, as far as they're ranked too high to keep `node`.
+// Whether these are `source` and its ancestors, as far as they're ranked too high to keep `lost`.
 spec fn is_climb(
   graph: Graph,
   source: NodeIndex,
-  node: NodeIndex,
+  lost: NodeIndex,
   rank: Int,
   path: [NodeIndex],
 ) -> Bool {
   (path.size == 0 or path[0] == source)
     and (every i, at in path {
-      at != node and graph.day(at) == graph.day(node) and graph.rank(at) >= rank - i
+      at != lost and graph.day(at) == graph.day(lost) and graph.rank(at) >= rank - i
     })
     and every i in 1..path.size {
       graph.keeper(path[i - 1]) != no_link and path[i] == parent(graph, path[i - 1])
