@@ -3,7 +3,7 @@
 // A link *offers* its target the earlier of its own expiry and its source's last day. A node's last
 // day is its best offer, and the link that made it is its *keeper*. Following keepers backward
 // always ends at an open case, which is why a loop can't keep itself.
-part detours, freeing, leads, measuring, repair, rules, shortlists, spares, withdrawing
+part budget, detours, freeing, leads, measuring, repair, rules, shortlists, spares, withdrawing
 part proofs/advancing, proofs/falling, proofs/rising, proofs/searching
 
 import ./calendar { Calendar }
@@ -23,13 +23,13 @@ pub type Dates {
   pub readonly nodes_due: Calendar,
   links_due: Calendar,
   shortlists: Shortlists = Shortlists {},
+  // What the repair in progress may still spend on shortcuts. It's whole between repairs.
+  budget: Budget = Budget {},
   // The rest is an update's working space, which is kept only to reuse its memory.
   offers: Offers = Offers.new(),
   settled: Deque<NodeIndex> = Deque(),
   loose: List<NodeIndex> = [],
   doubts: Offers = Offers.new(),
-  climb_allowance: Steps = 0,
-  searches: Searches = Searches {},
 }
 
 pub fn Dates.new(today: DatedDay) -> Dates {

@@ -173,6 +173,15 @@ test "no long search is made for a small repair, even beside a large folder that
   expect dates.loose == [case, paper]
 }
 
+test "a repair leaves the next one a whole budget" {
+  var dates = Dates.new(1)
+  letters = dates.thread(500)
+
+  // The link back to the first letter costs a failed climb, and then a search in vain.
+  dates.close_case(dates.cite(letters[0]))
+  expect dates.loose.size == 501 and dates.budget == Budget {}
+}
+
 // Adds pages that a folder links to, and that link back to it.
 fn Dates.fill(edit self, folder: NodeIndex, count: Size) -> List<NodeIndex> {
   pages = List.filled_by(count, _ => @hang_chain(folder, 1))

@@ -4,24 +4,10 @@
 // of letters comes to be kept from its other end.
 //
 // The search goes backward from the node, nearest first. It could take far longer than the repair
-// that it's meant to save, so it only goes on while that repair is seen to be several times larger.
-// All this only affects speed, since a node whose detour is missed gets its day back from the
-// repair.
+// that it's meant to save, so it only goes on while that repair is seen to be several times larger,
+// as budget.stet explains. All this only affects speed, since a node whose detour is missed gets
+// its day back from the repair.
 part of dates
-
-// A repair of fewer links than this is quicker than a search.
-const small_repair = 64
-
-// The searches that a repair has made for one day.
-type Searches {
-  day: Day = unreached,
-  // The steps that they've taken, and how many they may take before the repair is measured again.
-  steps: Size = 0,
-  allowance: Int = 0,
-  have_given_up: Bool = false,
-  // The nodes that they've found to have no detour, so that none is searched twice in vain.
-  hopeless: Set<NodeIndex> = Set(),
-}
 
 // A node whose links a search has yet to try, and the rank that it would need on a detour.
 type Visit { node: NodeIndex, rank: Int, leads_tried: Size = 0 }
@@ -39,8 +25,8 @@ inline fn Dates.make_spare(edit self, lost: NodeIndex) -> LinkIndex {
   if not may_have_lead(@graph, lost) { return no_link }
 
   day = @graph.node(lost).last_day
-  if @searches.day != day { @searches = Searches { day } }
-  if @searches.have_given_up or @searches.hopeless.has(lost) { return no_link }
+  if @budget.searches.day != day { @budget.searches = Searches { day } }
+  if @budget.searches.have_given_up or @budget.searches.hopeless.has(lost) { return no_link }
 
   detour = @find_detour(lost)
   last = detour.last() else return no_link
@@ -58,7 +44,7 @@ fn Dates.find_detour(edit self, lost: NodeIndex) -> List<LinkIndex> {
   claim if (old self).lists_offers() { @lists_offers() }
   claim every link in result { @graph.has_link(link) }
 
-  if not @spend(1, lost) { return [] }
+  if not @justify_search(1, lost) { return [] }
   Node { last_day, rank, .. } = @graph.node(lost)
 
   // Each node that has been found, and its link toward the lost one.
@@ -68,17 +54,17 @@ fn Dates.find_detour(edit self, lost: NodeIndex) -> List<LinkIndex> {
     invariant if (old self).lists_offers() { @lists_offers() }
     invariant every each in visits.items() { @graph.has_node(each.node) }
     invariant every _, link in onward { @graph.has_link(link) }
-    decreases Int.max_value() - @searches.steps
+    decreases Int.max_value() - @budget.searches.steps
 
     links = @links_to_try(visit)
-    if not @spend(links.size + 1, lost) { return [] }
+    if not @justify_search(links.size + 1, lost) { return [] }
     for link in links {
       invariant every each in visits.items() { @graph.has_node(each.node) }
       invariant every _, each in onward { @graph.has_link(each) }
 
       source = @graph.link(link).source
       if source == lost or not is_lead(@graph, link) { continue }
-      if onward.has(source) or @searches.hopeless.has(source) { continue }
+      if onward.has(source) or @budget.searches.hopeless.has(source) { continue }
       onward[source] = link
 
       // A detour starts at a node that can't be behind the lost one, and leaves room for the ranks.
@@ -97,7 +83,7 @@ fn Dates.find_detour(edit self, lost: NodeIndex) -> List<LinkIndex> {
     }
   }
 
-  for node, _ in onward { @searches.hopeless.add(node) }
+  for node, _ in onward { @budget.searches.hopeless.add(node) }
   []
 }
 
@@ -173,24 +159,4 @@ fn Dates.change_keeper(edit self, index: LinkIndex, rank: Int, lost: ProofOnly<N
   is_as_good = target.keeper != no_link and offer(@graph, index) == target.last_day
   is_in_order = rank <= target.rank and (source.last_day > target.last_day or source.rank < rank)
   if is_as_good and is_in_order { @graph.set_node(link.target, target.last_day, index, rank) }
-}
-
-// Counts some steps of a search, and returns whether it's worth going on. A day's searches never
-// take more than a quarter as many steps as the repair has been seen to need.
-fn Dates.spend(edit self, steps: Size, lost: NodeIndex) -> Bool {
-  proved require @graph.day(lost) > unreached and is_ranked_except(@graph, lost)
-  claim never panics except [shifted]
-  claim terminates
-  claim differs_only_in_ranks(@graph, old @graph) and is_ranked_except(@graph, lost)
-  claim if (old self).lists_offers() { @lists_offers() }
-  claim if result { @searches.steps == old @searches.steps + steps }
-
-  @searches.steps = Size.of(@searches.steps + steps) else return false
-  if @searches.steps <= @searches.allowance { return true }
-
-  // Measuring starts over each time, so it looks far enough ahead for eight times as many steps.
-  needed = max(32 * @searches.steps, small_repair)
-  @searches.allowance = needed / 4
-  @searches.have_given_up = not @repair_would_take(needed, lost)
-  not @searches.have_given_up
 }

@@ -22,7 +22,7 @@ fn Dates.repair_would_take(edit self, steps: Int, lost: NodeIndex) -> Bool {
   claim if (old self).lists_offers() { @lists_offers() }
 
   Node { last_day, rank, .. } = @graph.node(lost)
-  climb_allowance = @climb_allowance
+  climb_allowance = @budget.climb_allowance
   var walks: List<Walk> = [Walk { next_link: @graph.first_out(lost), lowest_rank: rank }]
   var loose_left = @loose.size
   for _ in 0..steps {
@@ -56,9 +56,9 @@ fn Dates.repair_would_take(edit self, steps: Int, lost: NodeIndex) -> Bool {
     }
   }
 
-  // The climbs that failed here were only trials. If they stayed on the repair's account, it could
+  // The climbs that failed here were only trials. If the repair's budget paid for them, it could
   // miss a spare that it would have found without being measured.
-  @climb_allowance = climb_allowance
+  @budget.climb_allowance = climb_allowance
   not walks.is_empty()
 }
 

@@ -23,7 +23,6 @@ fn Dates.repair(edit self, first: NodeIndex) {
 
   var day = @graph.node(first).last_day, done = 0
   @loose.clear()
-  @climb_allowance = max_climb
   spec cleared = self
   @replace_keeper(first)
   proof falling_keeps_the_rest(cleared, self, day, 0)
@@ -42,7 +41,7 @@ fn Dates.repair(edit self, first: NodeIndex) {
 
   prove every link: LinkIndex { is_respected(@graph, link) }
   @file_unreached()
-  if @searches.day != unreached { @searches = Searches {} }
+  @budget.renew()
 }
 
 // Deals with the nodes that have lost this day, which are the loose ones from `start` on. Returns

@@ -6,12 +6,6 @@
 // the rank rises, so a source with a later day or a lower rank can't be behind the node.
 part of dates
 
-// The most steps that one climb may take, and that all of a repair's failed climbs may add up to.
-// This only affects speed, since a spare that's missed is left to a detour, or else to the repair.
-const max_climb = 16
-
-type Steps = Int where 0 <= it <= max_climb
-
 // Returns a spare for the node that has lost its keeper, or no_link if it finds none. Of a much
 // shared node's links, it tries only the newest, and the one at the top of the shortlist.
 fn Dates.find_spare(edit self, lost: NodeIndex) -> LinkIndex {
@@ -77,8 +71,8 @@ fn Dates.rank_ahead(edit self, source: NodeIndex, lost: NodeIndex, rank: Int) ->
 
     decreases max_climb - steps
 
-    if at == lost or steps == @climb_allowance {
-      @climb_allowance -= steps
+    if at == lost or steps == @budget.climb_allowance {
+      @budget.climb_allowance -= steps
       return false
     }
 
@@ -88,7 +82,7 @@ fn Dates.rank_ahead(edit self, source: NodeIndex, lost: NodeIndex, rank: Int) ->
   }
 
   if @graph.node(at).last_day == unreached {
-    @climb_allowance -= steps
+    @budget.climb_allowance -= steps
     return false
   }
 
