@@ -192,7 +192,9 @@ pub fn Dates.open_case(edit self, node: NodeIndex) {
   }
 
   if @graph.node(node).last_day == forever {
-    @shortlists.note_links_back(@graph, node)
+    // Its day doesn't change, so it makes no new offers, but a detour can start at it now. This has
+    // to come first, while its keeper still says which node its parent is.
+    @shortlists.relist_links_back(@graph, node)
 
     // It keeps its rank, which is below those of the nodes that it keeps.
     @graph.set_node(node, forever, no_link, @graph.node(node).rank)
@@ -311,6 +313,18 @@ inline fn offer(graph: Graph, index: LinkIndex) -> Day {
 
   link = graph.link(index)
   min(link.expiry, graph.node(link.source).last_day)
+}
+
+// Takes one step up a node's chain, to its parent. Returns none if the node has no keeper, or if
+// that has just been removed.
+inline fn kept_by(graph: Graph, node: NodeIndex) -> NodeIndex? {
+  proved require graph.has_node(node)
+  claim never panics
+  claim result
+    == if graph.enters(graph.keeper(node), node) { some(parent(graph, node)) } else { none }
+
+  keeper = graph.node(node).keeper
+  if graph.leads_to(keeper, node) { graph.link(keeper).source } else { none }
 }
 
 // Gives a link's target this day, if that's an improvement.

@@ -192,7 +192,7 @@ fn Dates.fill(edit self, folder: NodeIndex, count: Size) -> List<NodeIndex> {
 type Citing = link | paper | extension | reopening | opening_the_page
 
 test "a large folder is handed from page to page, however a case comes to cite them" {
-  (citing, attachments) = (each(Citing.all), each(0, 2 * max_walk))
+  (citing, attachments) = (each(Citing.all), each(0, 2 * max_relisted))
   var dates = Dates.new(1)
   pages = dates.fill(dates.node(), 1000)
   cited = [500, 3, 700, 500].map(n => pages[n])
@@ -223,12 +223,30 @@ test "a search gets past a folder's newest leads, if they come to nothing" {
   pages = dates.fill(dates.node(), 5000)
   case = dates.cite(pages[0])
   dates.cite(pages[1])
-  for page in pages.last_items(3 * max_walk) {
-    for _ in 0..max_walk { dates.hang_chain(page, 1) }
+  for page in pages.last_items(3 * batch_size) {
+    for _ in 0..max_relisted { dates.hang_chain(page, 1) }
   }
 
   dates.close_case(case)
   expect dates.loose == [case]
+}
+
+test "sifting drops a page's link back only if citing the page will relist it" {
+  attachments = each(0..2 * max_relisted)
+  var dates = Dates.new(1)
+  folder = dates.node()
+  dates.cite(folder)
+  _ = dates.fill(folder, max_walk)
+  page = dates.hang_chain(folder, 1)
+  back = dates.link(page, folder)
+  for _ in 0..attachments { dates.hang_chain(page, 1) }
+
+  uncited = dates.shortlists.sift_candidates(dates.graph, folder, tried: 0)
+  expect uncited.has(back) == (attachments >= max_relisted)
+
+  dates.cite(page)
+  cited = dates.shortlists.sift_candidates(dates.graph, folder, tried: 0)
+  expect cited.count(link => link == back) == 1
 }
 
 test "a shortlist doesn't grow with the changes, and goes with its node" {
@@ -240,7 +258,7 @@ test "a shortlist doesn't grow with the changes, and goes with its node" {
     dates.remove_link(dates.link(case, form))
     dates.remove_link(dates.link(case, form, 5))
     expect (dates.shortlists.by_node.get(form)?.listings.size else 0) <= 2 * crowd
-    expect (dates.shortlists.by_node.get(form)?.leads.size else 0) <= 2 * crowd
+    expect (dates.shortlists.by_node.get(form)?.candidates.size else 0) <= 2 * crowd
   }
 
   dates.remove_link(dates.link(case, form))

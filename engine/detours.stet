@@ -10,7 +10,7 @@
 part of dates
 
 // A node whose links a search has yet to try, and the rank that it would need on a detour.
-type Visit { node: NodeIndex, rank: Int, leads_tried: Size = 0 }
+type Visit { node: NodeIndex, rank: Int, candidates_tried: Size = 0 }
 
 // Makes a spare for a node by way of a detour, or returns no_link.
 inline fn Dates.make_spare(edit self, lost: NodeIndex) -> LinkIndex {
@@ -22,7 +22,7 @@ inline fn Dates.make_spare(edit self, lost: NodeIndex) -> LinkIndex {
   claim result == no_link
     or (@graph.enters(result, lost) and is_spare(@graph, result, lost, @graph.rank(lost)))
 
-  if not may_have_lead(@graph, lost) { return no_link }
+  if not may_have_detour(@graph, lost) { return no_link }
 
   day = @graph.node(lost).last_day
   if @budget.searches.day != day { @budget.searches = Searches { day } }
@@ -63,7 +63,7 @@ fn Dates.find_detour(edit self, lost: NodeIndex) -> List<LinkIndex> {
       invariant every _, each in onward { @graph.has_link(each) }
 
       source = @graph.link(link).source
-      if source == lost or not is_lead(@graph, link) { continue }
+      if source == lost or not is_worth_following(@graph, link) { continue }
       if onward.has(source) or @budget.searches.hopeless.has(source) { continue }
       onward[source] = link
 
@@ -78,8 +78,8 @@ fn Dates.find_detour(edit self, lost: NodeIndex) -> List<LinkIndex> {
 
     // A much shared node takes turns with those found through it, since one of them may be near a
     // case.
-    if links.size >= max_walk and Size.of(visit.leads_tried + max_walk) is some(leads_tried) {
-      visits.push_back(Visit { ..visit, leads_tried })
+    if links.size >= batch_size and Size.of(visit.candidates_tried + batch_size) is some(tried) {
+      visits.push_back(Visit { ..visit, candidates_tried: tried })
     }
   }
 
@@ -87,7 +87,8 @@ fn Dates.find_detour(edit self, lost: NodeIndex) -> List<LinkIndex> {
   []
 }
 
-// Lists a node's links. Of a much shared node's, it lists only its keeper and its next few leads.
+// Lists the links to a node. For a much shared one, it sifts out the next batch of candidates
+// instead, and adds the keeper.
 fn Dates.links_to_try(edit self, visit: Visit) -> List<LinkIndex> {
   proved require @graph.has_node(visit.node)
   claim never panics
@@ -102,7 +103,7 @@ fn Dates.links_to_try(edit self, visit: Visit) -> List<LinkIndex> {
     index = @graph.next_in(index)
   }
 
-  links = @shortlists.newest_leads(@graph, visit.node, visit.leads_tried)
+  links = @shortlists.sift_candidates(@graph, visit.node, visit.candidates_tried)
   keeper = @graph.node(visit.node).keeper
   if @graph.leads_to(keeper, visit.node) { links.push(keeper) }
   links

@@ -1,21 +1,41 @@
 // Tells a search for a detour where to look. A *lead* is a link that offers the very day that its
 // target has, and so could be part of one.
 //
-// If a million pages link back to their folder, the only ones worth trying are those that something
-// outside the folder links to. So a much shared node's shortlist has a list of leads too. A search
-// drops the others from it as it meets them, and a page's link comes back when the page is cited.
+// A search walks a node's links to find its leads, unless the node is much shared. If a million
+// pages link back to their folder, those links are all leads, but only the pages that are cited
+// from outside the folder can give it a detour. So such a node's shortlist has *candidates*:
+// - Every link that makes an offer is listed, with no test.
+// - A search *sifts* the list as it goes, and drops all but the leads from cited pages.
+// - When a page comes to be cited, its links back to the folder are *relisted*.
+//
 // A lead that's missed costs a repair, and never a wrong day.
 part of dates
 
-// A link from a dead end, to which only its target links, doesn't count.
+// How many of a much shared node's candidates a search tries at a time. It mustn't be less than
+// max_walk, or `find_detour` would take the links of a node that's only walked for a full batch.
+const batch_size = max_walk
+
+// How many of the newest links from a node can be relisted. An older one is never dropped merely
+// because its page isn't cited, since nothing would bring it back.
+const max_relisted = 32
+
 inline fn is_lead(graph: Graph, index: LinkIndex) -> Bool {
   proved require graph.has_link(index)
   claim never panics
 
   link = graph.link(index)
   day = graph.node(link.target).last_day
-  if link.expiry < day or offer(graph, index) != day { return false }
+  link.expiry >= day and offer(graph, index) == day
+}
 
+// A search follows any lead but one from a dead end, to which only the lead's own target links.
+inline fn is_worth_following(graph: Graph, index: LinkIndex) -> Bool {
+  proved require graph.has_link(index)
+  claim never panics
+
+  if not is_lead(graph, index) { return false }
+
+  link = graph.link(index)
   way_in = graph.first_in(link.source)
   way_in == no_link
     or way_in != graph.node(link.source).keeper
@@ -23,8 +43,9 @@ inline fn is_lead(graph: Graph, index: LinkIndex) -> Bool {
     or graph.link(way_in).source != link.target
 }
 
-// Most nodes that lose their keepers have no lead, and this is all that detours cost them.
-inline fn may_have_lead(graph: Graph, node: NodeIndex) -> Bool {
+// Most nodes that lose their keepers have no lead to follow, and this is all that detours cost
+// them.
+inline fn may_have_detour(graph: Graph, node: NodeIndex) -> Bool {
   proved require graph.has_node(node)
   claim never panics
   claim terminates
@@ -32,15 +53,16 @@ inline fn may_have_lead(graph: Graph, node: NodeIndex) -> Bool {
   var index = graph.first_in(node)
   for _ in 0..max_walk {
     if index == no_link { return false }
-    if is_lead(graph, index) { return true }
+    if is_worth_following(graph, index) { return true }
     index = graph.next_in(index)
   }
 
   true
 }
 
-// Returns up to max_walk of a node's leads, after skipping the newest that have been tried.
-fn Shortlists.newest_leads(
+// Returns a node's next batch of candidates, after skipping the newest that have been tried. Those
+// that it meets on the way and that aren't worth keeping are dropped from the list.
+fn Shortlists.sift_candidates(
   edit self,
   graph: Graph,
   node: NodeIndex,
@@ -54,10 +76,12 @@ fn Shortlists.newest_leads(
     if (old self).knows(graph, link) { @knows(graph, link) }
   }
 
-  @by_node.get_or_insert_by(node, () => Shortlist.of(graph, node)).newest_leads(graph, node, tried)
+  @by_node
+    .get_or_insert_by(node, () => Shortlist.of(graph, node))
+    .sift_candidates(graph, node, tried)
 }
 
-fn Shortlist.newest_leads(
+fn Shortlist.sift_candidates(
   edit self,
   graph: Graph,
   node: NodeIndex,
@@ -68,34 +92,34 @@ fn Shortlist.newest_leads(
   claim identical(@listings, old @listings) and every link in result { graph.has_link(link) }
 
   var found = List<LinkIndex>()
-  for at in reverse 0..max(@leads.size - tried, 0) {
-    link = @leads[at]
-    if graph.leads_to(link, node) and is_worth_trying(graph, link) {
+  for at in reverse 0..max(@candidates.size - tried, 0) {
+    link = @candidates[at]
+    if graph.leads_to(link, node) and is_worth_keeping(graph, link) {
       found.push(link)
-      if found.size == max_walk { break }
+      if found.size == batch_size { break }
     } else {
-      @leads.swap_remove(at)
+      @candidates.swap_remove(at)
     }
   }
 
   found
 }
 
-// A lead stays on the list if something outside its target links to its source. So does one whose
-// source has too many links to tell, or too many for it to be put back later.
-fn is_worth_trying(graph: Graph, link: LinkIndex) -> Bool {
+// A candidate is kept if it's a lead whose page is an open case, or is cited from outside the
+// folder. So is a lead whose page has too many links to tell, or that couldn't be relisted.
+fn is_worth_keeping(graph: Graph, link: LinkIndex) -> Bool {
   proved require graph.has_link(link)
   claim never panics
   claim terminates
 
   (page, folder) = (graph.link(link).source, graph.link(link).target)
-  day = graph.node(folder).last_day
-  if page == folder or offer(graph, link) != day { return false }
+  if page == folder or not is_lead(graph, link) { return false }
   if graph.node(page).keeper == no_link { return true }
 
+  day = graph.node(folder).last_day
   var index = graph.first_in(page)
   for _ in 0..max_walk {
-    if index == no_link { return not is_among_newest(graph, link) }
+    if index == no_link { return not can_be_relisted(graph, link) }
     if offer(graph, index) >= day and not is_just_behind(graph, graph.link(index).source, folder) {
       return true
     }
@@ -114,16 +138,16 @@ fn is_just_behind(graph: Graph, node: NodeIndex, above: NodeIndex) -> Bool {
 
   var at = node
   for _ in 0..max_climb {
-    keeper = graph.node(at).keeper
-    if at == above or not graph.leads_to(keeper, at) { break }
-    at = graph.link(keeper).source
+    if at == above { break }
+    at = kept_by(graph, at) else break
   }
 
   at == above
 }
 
-// A node has gained a second way to its day, so its links back to its parent may be leads again.
-fn Shortlists.note_links_back(edit self, graph: Graph, node: NodeIndex) {
+// Makes a node's links back to its parent candidates again. Call this when the node gains a way to
+// its day other than its keeper, since they may have been dropped while it had none.
+fn Shortlists.relist_links_back(edit self, graph: Graph, node: NodeIndex) {
   proved require graph.has_node(node)
   claim never panics
   claim terminates
@@ -131,30 +155,30 @@ fn Shortlists.note_links_back(edit self, graph: Graph, node: NodeIndex) {
     if (old self).knows(graph, each) { @knows(graph, each) }
   }
 
-  keeper = graph.node(node).keeper
-  if not graph.leads_to(keeper, node) { return }
-  above = graph.link(keeper).source
+  above = kept_by(graph, node) else return
   if not @by_node.has(above) { return }
 
   var index = graph.first_out(node)
-  for _ in 0..max_walk {
+  for _ in 0..max_relisted {
     if index == no_link { return }
     if graph.link(index).target == above { @add(graph, index) }
     index = graph.next_out(index)
   }
 }
 
-// Whether `note_links_back` would get as far as this one of its source's links.
-fn is_among_newest(graph: Graph, link: LinkIndex) -> Bool {
+// Whether `relist_links_back` would get as far as this one of its source's links. The two have to
+// take the same walk, and dates.tests checks that they do.
+fn can_be_relisted(graph: Graph, link: LinkIndex) -> Bool {
   proved require graph.has_link(link)
   claim never panics
   claim terminates
 
   var index = graph.first_out(graph.link(link).source)
-  for _ in 1..max_walk {
-    if index == link or index == no_link { break }
+  for _ in 0..max_relisted {
+    if index == link { return true }
+    if index == no_link { return false }
     index = graph.next_out(index)
   }
 
-  index == link
+  false
 }

@@ -5,7 +5,7 @@
 // only dropped when it comes to the top, so removing a link or losing a day costs nothing here.
 part of dates
 
-// The most links to one node that are walked, before its shortlist is used instead.
+// The most links to one node that are walked. A node that has this many is *much shared*.
 const max_walk = 32
 
 // Of offers for one day, the one with the lowest rank is likeliest to be a spare. The rank is only
@@ -18,8 +18,8 @@ fn comes_first(a: Listing, b: Listing) -> Bool {
 
 type Shortlist {
   listings: Heap<Listing> = Heap(),
-  // The links that may be worth trying for a detour, roughly oldest first. See leads.stet.
-  leads: List<LinkIndex> = [],
+  // The links that may be leads for a detour, roughly oldest first. leads.stet sifts them.
+  candidates: List<LinkIndex> = [],
   // How many more offers it will take. After that it's thrown away, so that old ones can't pile up.
   // This starts as the node's number of links, so those offers pay for making the next one.
   room: Size,
@@ -91,9 +91,12 @@ inline fn Shortlists.note(edit self, graph: Graph, link: LinkIndex) {
   if @by_node.is_empty() { return }
   @add(graph, link)
 
+  // A second link that gives the target its day may be a citation from outside its folder. Then a
+  // detour to the folder could go through the target.
   target = graph.link(link).target
-  Node { last_day, keeper, .. } = graph.node(target)
-  if keeper != link and offer(graph, link) == last_day { @note_links_back(graph, target) }
+  if graph.node(target).keeper != link and is_lead(graph, link) {
+    @relist_links_back(graph, target)
+  }
 }
 
 inline fn Shortlists.add(edit self, graph: Graph, link: LinkIndex) {
@@ -156,7 +159,9 @@ fn Shortlist.add(edit self, graph: Graph, index: LinkIndex) {
   source = graph.node(graph.link(index).source)
   rank = if source.last_day > day { Int.min_value() } else { source.rank }
   @listings.push(Listing { link: index, day, rank }, comes_first)
-  @leads.push(index)
+
+  // Whether it's a lead can't be told yet, as its target may be about to take this very offer.
+  @candidates.push(index)
 }
 
 fn Shortlist.best(edit self, graph: Graph, node: NodeIndex) -> LinkIndex {

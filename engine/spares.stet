@@ -78,7 +78,7 @@ fn Dates.rank_ahead(edit self, source: NodeIndex, lost: NodeIndex, rank: Int) ->
 
     steps += 1
     spec path = path + [at]
-    at = @kept_by(at) else break
+    at = kept_by(@graph, at) else break
   }
 
   if @graph.node(at).last_day == unreached {
@@ -123,16 +123,6 @@ fn Dates.lower_ranks(
     }
 
     @graph.set_node(at, last_day, @graph.node(at).keeper, shifted(rank, -1 - step))
-    at = @kept_by(at) else break
+    at = kept_by(@graph, at) else break
   }
-}
-
-fn Dates.kept_by(self, node: NodeIndex) -> NodeIndex? {
-  proved require @graph.has_node(node)
-  proved require @graph.keeper(node) == no_link or @graph.has_link(@graph.keeper(node))
-  claim never panics
-  claim result == if @graph.keeper(node) == no_link { none } else { some(parent(@graph, node)) }
-
-  keeper = @graph.node(node).keeper
-  if keeper == no_link { none } else { @graph.link(keeper).source }
 }
