@@ -6,7 +6,7 @@ pub module
 part ids, laws, rules, saving
 
 import time { Date }
-import ./engine/dates { Dates, Expired }
+import ./engine/dates { Dates, Removed }
 import ./engine/days { Day }
 import ./engine/graph { Graph, LinkIndex, NodeIndex }
 import ./engine/slots
@@ -223,8 +223,8 @@ pub fn Collector.withdraw(edit self, id: ObjectId) -> List<Freed<T>> fails Refus
   node = @node(id)
   if not @dates.is_open_case(node) { fail :not_an_open_case }
 
-  expired = @dates.withdraw(node)
-  freed = take_values(edit @values, expired, @store_number)
+  removed = @dates.withdraw(node)
+  freed = take_values(edit @values, removed, @store_number)
   @size -= freed.size
   prove every at, value in @values { (value is not none) == @dates.graph.has_node(NodeIndex(at)) }
   prove every other: ObjectId {
@@ -327,7 +327,7 @@ pub fn Collector.advance(edit self, to: Date) -> List<Freed<T>> fails Refusal {
   claim if to < (old self).today() { fails :in_the_past } else { succeeds and @today() == to }
   claim if fails { identical(self, old self) }
   claim if succeeds {
-    @has_kept_through(old self, to) and @reports_losses(old self, result)
+    @has_kept_through(old self, to) and @reports_advance(old self, result)
   }
 
   // Nothing is freed while a complete chain reaches it.
@@ -347,8 +347,8 @@ pub fn Collector.advance(edit self, to: Date) -> List<Freed<T>> fails Refusal {
   day = days.from_date(to)
   if day < @dates.today() { fail :in_the_past }
 
-  expired = @dates.advance(day)
-  freed = take_values(edit @values, expired, @store_number)
+  removed = @dates.advance(day)
+  freed = take_values(edit @values, removed, @store_number)
   @size -= freed.size
   prove every at, value in @values { (value is not none) == @dates.graph.has_node(NodeIndex(at)) }
   prove every id: ObjectId {
@@ -365,7 +365,7 @@ pub fn Collector.advance(edit self, to: Date) -> List<Freed<T>> fails Refusal {
 
   prove @has_cases_of(old self)
   prove @has_kept_through(old self, to)
-  prove @reports_losses(old self, freed)
+  prove @reports_advance(old self, freed)
   freed
 }
 
@@ -511,19 +511,19 @@ fn Collector.add_node(edit self, take value: T) -> NodeIndex fails Refusal {
 
 fn take_values<T: Owned>(
   edit values: List<T?>,
-  expired: [Expired],
+  removed: [Removed],
   store_number: u32,
 ) -> List<Freed<T>> {
-  proved require every each in expired { values.get(Int(each.handle.index)) is some(some(_)) }
-  proved require expired.all_distinct(each => each.handle.index)
+  proved require every each in removed { values.get(Int(each.handle.index)) is some(some(_)) }
+  proved require removed.all_distinct(each => each.handle.index)
   claim never panics
   claim terminates
-  claim result.size == expired.size and has_moved(old values, values, expired, result)
+  claim result.size == removed.size and has_moved(old values, values, removed, result)
   claim every each in result { each.id.store_number == store_number }
 
   var freed = List<Freed<T>>()
-  for at, each in expired {
-    invariant freed.size == at and has_moved(old values, values, expired, freed)
+  for at, each in removed {
+    invariant freed.size == at and has_moved(old values, values, removed, freed)
 
     value = values[Int(each.handle.index)].take() else panic("every node has a value")
     freed.push(Freed {

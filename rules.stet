@@ -132,7 +132,7 @@ pub spec fn Collector.has_kept_through(self, before: Collector<T>, date: Date) -
 }
 
 // Whether each object that has gone is listed once, with its value and last day, earliest first.
-pub spec fn Collector.reports_losses(self, before: Collector<T>, freed: [Freed<T>]) -> Bool {
+pub spec fn Collector.reports_advance(self, before: Collector<T>, freed: [Freed<T>]) -> Bool {
   @size == before.size - freed.size
     and (every each in freed {
       not @has(each.id)
@@ -149,6 +149,11 @@ pub spec fn Collector.reports_losses(self, before: Collector<T>, freed: [Freed<T
         freed[i].id != freed[j].id and freed[i].last_day <= freed[j].last_day
       }
     }
+}
+
+// The earlier name of `reports_advance`, which importers' claims may use.
+pub spec fn Collector.reports_losses(self, before: Collector<T>, freed: [Freed<T>]) -> Bool {
+  @reports_advance(before, freed)
 }
 
 // Withdrawing
@@ -231,26 +236,26 @@ spec fn Collector.describes(self, link: Link, index: LinkIndex) -> Bool {
     and days.from_expiry(link.expiry) == graph.expiry(index)
 }
 
-// Whether the values of the first of the expired nodes have moved to `freed`, and no others have.
+// Whether the values of the first of the removed nodes have moved to `freed`, and no others have.
 spec fn has_moved<T: Owned>(
   before: [T?],
   after: [T?],
-  expired: [Expired],
+  removed: [Removed],
   freed: [Freed<T>],
 ) -> Bool {
   after.size == before.size
-    and freed.size <= expired.size
+    and freed.size <= removed.size
     and (every i, each in freed {
-      index = Int(expired[i].handle.index)
-      each.id.handle == expired[i].handle
-        and days.from_date(each.last_day) == expired[i].last_day
+      index = Int(removed[i].handle.index)
+      each.id.handle == removed[i].handle
+        and days.from_date(each.last_day) == removed[i].last_day
         and index < before.size
         and identical(before[index], some(each.value))
         and after[index] is none
     })
     and every index in 0..after.size {
       identical(after[index], before[index])
-        or any i in 0..freed.size { Int(expired[i].handle.index) == index }
+        or any i in 0..freed.size { Int(removed[i].handle.index) == index }
     }
 }
 

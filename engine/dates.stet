@@ -3,8 +3,9 @@
 // A link *offers* its target the earlier of its own expiry and its source's last day. A node's last
 // day is its best offer, and the link that made it is its *keeper*. Following keepers backward
 // always ends at an open case, which is why a loop can't keep itself.
-part budget, detours, freeing, leads, measuring, repair, rules, shortlists, spares, withdrawing
-part proofs/advancing, proofs/falling, proofs/rising, proofs/searching
+part advancing, budget, detours, leads, measuring, removing, repair, rules, shortlists, spares
+part withdrawing
+part proofs/advancing, proofs/falling, proofs/rising, proofs/withdrawing
 
 import ./calendar { Calendar }
 import ./days { DatedDay, Day, forever, unreached }

@@ -1,16 +1,17 @@
 // Withdraws a case: closes it, and at once removes what only it led to.
 //
 // Closing the case works out every date, so afterward a node is unreached just when no other open
-// case leads to it. The search stops at a node that's still reached, since all that's behind it is
-// reached too. What it removes keeps nothing, so no date has to be worked out again.
+// case leads to it. A *sweep* from the case removes those. It stops at a node that's still reached,
+// since all that's behind it is reached too. What it removes keeps nothing, so no date has to be
+// worked out again.
 part of dates
 
 // Returns the nodes that it has freed, each with today as its last day.
-pub fn Dates.withdraw(edit self, case: NodeIndex) -> List<Expired> {
+pub fn Dates.withdraw(edit self, case: NodeIndex) -> List<Removed> {
   proved require @is_valid() and is_open(@graph, case)
   claim never panics except [shifted]
   claim terminates
-  claim @is_valid() and @today() == (old self).today() and @records_losses(old @graph, result)
+  claim @is_valid() and @today() == (old self).today() and @records_withdrawal(old @graph, result)
   claim @graph.nodes.has_only_lost(old @graph.nodes) and has_lost_only_ends(@graph, old @graph)
   claim every node: NodeIndex {
     is_open(@graph, node) == (node != case and is_open(old @graph, node))
@@ -33,14 +34,14 @@ pub fn Dates.withdraw(edit self, case: NodeIndex) -> List<Expired> {
   }
 
   @close_case(case)
-  expired = @remove_unreached_from(case, proof_only(old @graph))
+  removed = @remove_unreached_from(case, proof_only(old @graph))
   prove every node: NodeIndex {
     (old @graph).day(node) == unreached or not is_unreached(@graph, node)
   } by {
-    the_search_misses_nothing(old self, self, case, node)
+    the_sweep_misses_nothing(old self, self, case, node)
   }
 
-  expired
+  removed
 }
 
 // `open` is the graph from before the case was closed.
@@ -48,18 +49,18 @@ fn Dates.remove_unreached_from(
   edit self,
   case: NodeIndex,
   open: ProofOnly<Graph>,
-) -> List<Expired> {
+) -> List<Removed> {
   proved require @is_valid() and @graph.has_shape_of(open) and open.day(case) != unreached
   proved require every link: LinkIndex { is_respected(open, link) }
   claim never panics
   claim terminates
-  claim @has_lost_only_unreached(old self, open) and @records_losses(old @graph, result)
-  claim has_searched(@graph, old @graph, case, [])
+  claim @has_lost_only_unreached(old self, open) and @records_withdrawal(old @graph, result)
+  claim has_swept(@graph, old @graph, case, [])
 
-  var expired = List<Expired>(), waiting: List<NodeIndex> = [case]
+  var removed = List<Removed>(), waiting: List<NodeIndex> = [case]
   while waiting.pop() is some(node) {
-    invariant @has_lost_only_unreached(old self, open) and @records_losses(old @graph, expired)
-    invariant has_searched(@graph, old @graph, case, waiting)
+    invariant @has_lost_only_unreached(old self, open) and @records_withdrawal(old @graph, removed)
+    invariant has_swept(@graph, old @graph, case, waiting)
     invariant every each in waiting { open.day(each) != unreached }
     decreases (@graph.nodes.count(), waiting.size)
 
@@ -67,11 +68,11 @@ fn Dates.remove_unreached_from(
     if not @graph.nodes.is_in_use(node) or @graph.node(node).last_day != unreached { continue }
 
     waiting.extend(@graph.outgoing(node).map(link => @graph.link(link).target))
-    expired.push(Expired { handle: @graph.nodes.handle(node), last_day: @today() })
+    removed.push(Removed { handle: @graph.nodes.handle(node), last_day: @today() })
     @remove_unreached(node)
   }
 
-  expired
+  removed
 }
 
 fn Dates.remove_unreached(edit self, node: NodeIndex) {

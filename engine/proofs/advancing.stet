@@ -1,23 +1,29 @@
 // Why freeing what's due leaves the other dates right.
 part of dates
 
-// Whether just the first of the due nodes are gone, with their links, and `expired` records those.
-spec fn Dates.has_removed(self, before: Dates, due: [u32], left: Day, expired: [Expired]) -> Bool {
-  expired.size <= due.size
+// Whether just the first of the due nodes are gone, with their links, and `removed` records those.
+spec fn Dates.has_removed_due(
+  self,
+  before: Dates,
+  due: [u32],
+  left: Day,
+  removed: [Removed],
+) -> Bool {
+  removed.size <= due.size
     and are_filed(@graph, @links_due)
     and @links_due.today == before.links_due.today
     and @graph.has_only_lost_nodes(before.graph)
     and @graph.has_only_lost_links(before.graph)
     and @shortlists.has_only_forgotten(before.shortlists)
-    and @graph.nodes.count() == before.graph.nodes.count() - expired.size
+    and @graph.nodes.count() == before.graph.nodes.count() - removed.size
     and (every link: LinkIndex {
       @graph.has_link(link) == still_joins(before.graph, @graph, link)
     })
-    and (every i, item in due { @graph.has_node(NodeIndex(item)) == (i >= expired.size) })
+    and (every i, item in due { @graph.has_node(NodeIndex(item)) == (i >= removed.size) })
     and (every node: NodeIndex {
       if before.graph.has_node(node) { @graph.has_node(node) or due.has(u32(node)) }
     })
-    and every i, each in expired {
+    and every i, each in removed {
       each.handle.index == NodeIndex(due[i])
         and before.graph.nodes.finds(each.handle)
         and each.last_day == max(before.graph.day(each.handle.index), left)

@@ -4,12 +4,9 @@
 // as the node does, so none of it is removed here.
 part of dates
 
-// A node that has been freed, and the last day on which it was kept.
-pub data Expired { handle: Handle<Node>, last_day: DatedDay }
-
 // Moves on to a day, and frees the nodes whose last day was before it. Returns them, earliest
 // first.
-pub fn Dates.advance(edit self, to: DatedDay) -> List<Expired> {
+pub fn Dates.advance(edit self, to: DatedDay) -> List<Removed> {
   proved require @is_valid() and to >= @today()
   claim never panics
   claim terminates
@@ -46,13 +43,13 @@ pub fn Dates.advance(edit self, to: DatedDay) -> List<Expired> {
       and (old self).kept_through(NodeIndex(item)) == (old @nodes_due).due(item)
   }
 
-  expired = @remove_nodes(due, left)
+  removed = @remove_due_nodes(due, left)
   prove every node: NodeIndex {
     @graph.has_node(node) == ((old @graph).has_node(node) and (old self).kept_through(node) >= to)
   }
 
   proof chains_stay_whole(old self, @graph, to)
-  expired
+  removed
 }
 
 fn Dates.remove_lapsed_links(edit self, to: DatedDay) {
@@ -78,7 +75,7 @@ fn Dates.remove_lapsed_links(edit self, to: DatedDay) {
 }
 
 // `left` is the day that the calendar has just left.
-fn Dates.remove_nodes(edit self, due: [u32], left: DatedDay) -> List<Expired> {
+fn Dates.remove_due_nodes(edit self, due: [u32], left: DatedDay) -> List<Removed> {
   proved require are_filed(@graph, @links_due) and due.all_distinct(item => item)
   proved require every item in due {
     @graph.has_node(NodeIndex(item)) and @graph.day(NodeIndex(item)) <= days.last_dated
@@ -86,61 +83,22 @@ fn Dates.remove_nodes(edit self, due: [u32], left: DatedDay) -> List<Expired> {
 
   claim never panics
   claim terminates
-  claim result.size == due.size and @has_removed(old self, due, left, result)
+  claim result.size == due.size and @has_removed_due(old self, due, left, result)
 
-  var expired = List<Expired>()
-  expired.reserve(due.size)
+  var removed = List<Removed>()
+  removed.reserve(due.size)
   for at, item in due {
-    invariant expired.size == at and @has_removed(old self, due, left, expired)
+    invariant removed.size == at and @has_removed_due(old self, due, left, removed)
 
     node = NodeIndex(item)
     last_day = max(@graph.node(node).last_day, left)
-    expired.push(Expired { handle: @graph.nodes.handle(node), last_day })
+    removed.push(Removed { handle: @graph.nodes.handle(node), last_day })
     @remove_node(node)
   }
 
-  expired
+  removed
 }
 
-// Removes a node, along with the links that leave it or lead to it.
-inline fn Dates.remove_node(edit self, node: NodeIndex) {
-  proved require @graph.has_node(node) and are_filed(@graph, @links_due)
-  claim never panics
-  claim terminates
-  claim are_filed(@graph, @links_due) and @links_due.today == old @links_due.today
-  claim @graph.nodes.has_removed(old @graph.nodes, node) and @graph.has_only_lost_nodes(old @graph)
-  claim @graph.has_only_lost_links(old @graph) and @shortlists.has_only_forgotten(old @shortlists)
-  claim every link: LinkIndex {
-    @graph.has_link(link) == still_joins(old @graph, @graph, link)
-  }
-
-  loop {
-    invariant @graph.has_nodes_of(old @graph) and @graph.has_only_lost_links(old @graph)
-    invariant every link: LinkIndex {
-      if (old @graph).has_link(link) and not @graph.has_link(link) {
-        (old @graph).source(link) == node or (old @graph).target(link) == node
-      }
-    }
-
-    decreases @graph.links.count()
-
-    outgoing = @graph.first_out(node)
-    link = if outgoing != no_link { outgoing } else { @graph.first_in(node) }
-    if link == no_link { break }
-    @discard_link(link)
-  }
-
-  @shortlists.forget(node)
-  @graph.remove_node(node)
-}
-
-// Whether a link of the old graph has both of its ends in the new one.
-pub spec fn still_joins(before: Graph, after: Graph, link: LinkIndex) -> Bool {
-  before.has_link(link)
-    and after.has_node(before.source(link))
-    and after.has_node(before.target(link))
-}
-
-pub spec fn Dates.is_record_of(self, expired: Expired) -> Bool {
-  @graph.nodes.finds(expired.handle) and expired.last_day == @kept_through(expired.handle.index)
+pub spec fn Dates.is_record_of(self, removed: Removed) -> Bool {
+  @graph.nodes.finds(removed.handle) and removed.last_day == @kept_through(removed.handle.index)
 }

@@ -1,4 +1,4 @@
-// Why a withdrawal's search removes just the nodes that have lost their last chain.
+// Why a withdrawal's sweep removes just the nodes that have lost their last chain.
 part of dates
 
 pub spec fn is_unreached(graph: Graph, node: NodeIndex) -> Bool {
@@ -12,17 +12,17 @@ pub spec fn has_lost_only_ends(graph: Graph, before: Graph) -> Bool {
 }
 
 // Whether each node that has gone is listed once, with today as its last day.
-pub spec fn Dates.records_losses(self, before: Graph, expired: [Expired]) -> Bool {
-  @graph.nodes.count() == before.nodes.count() - expired.size
-    and expired.all_distinct(each => each.handle.index)
-    and (every each in expired {
+pub spec fn Dates.records_withdrawal(self, before: Graph, removed: [Removed]) -> Bool {
+  @graph.nodes.count() == before.nodes.count() - removed.size
+    and removed.all_distinct(each => each.handle.index)
+    and (every each in removed {
       before.nodes.finds(each.handle)
         and not @graph.has_node(each.handle.index)
         and each.last_day == @today()
     })
     and every node: NodeIndex {
       if before.has_node(node) and not @graph.has_node(node) {
-        any each in expired { each.handle.index == node }
+        any each in removed { each.handle.index == node }
       }
     }
 }
@@ -42,7 +42,7 @@ spec fn Dates.has_lost_only_unreached(self, closed: Dates, open: Graph) -> Bool 
 }
 
 // Whether the case, and each node that a removed one linked to, is gone, reached or waiting.
-spec fn has_searched(graph: Graph, before: Graph, case: NodeIndex, waiting: [NodeIndex]) -> Bool {
+spec fn has_swept(graph: Graph, before: Graph, case: NodeIndex, waiting: [NodeIndex]) -> Bool {
   (not is_unreached(graph, case) or waiting.has(case)) and every link: LinkIndex {
     if before.has_link(link) and not graph.has_node(before.source(link)) {
       not is_unreached(graph, before.target(link)) or waiting.has(before.target(link))
@@ -51,10 +51,10 @@ spec fn has_searched(graph: Graph, before: Graph, case: NodeIndex, waiting: [Nod
 }
 
 // Along a node's old chain, each node is gone or still reached, and so the next one is too.
-proof fn the_search_misses_nothing(before: Dates, after: Dates, case: NodeIndex, node: NodeIndex) {
+proof fn the_sweep_misses_nothing(before: Dates, after: Dates, case: NodeIndex, node: NodeIndex) {
   require before.is_valid(), after.is_valid()
   require has_lost_only_ends(after.graph, before.graph)
-  require has_searched(after.graph, before.graph, case, [])
+  require has_swept(after.graph, before.graph, case, [])
   require every each: NodeIndex {
     if each != case and is_open(before.graph, each) { is_open(after.graph, each) }
   }
@@ -63,6 +63,6 @@ proof fn the_search_misses_nothing(before: Dates, after: Dates, case: NodeIndex,
   claim before.graph.day(node) == unreached or not is_unreached(after.graph, node)
 
   if before.graph.keeper(node) != no_link {
-    the_search_misses_nothing(before, after, case, parent(before.graph, node))
+    the_sweep_misses_nothing(before, after, case, parent(before.graph, node))
   }
 }
