@@ -224,13 +224,7 @@ pub fn Collector.withdraw(edit self, id: ObjectId) -> List<Freed<T>> fails Refus
   if not @dates.is_open_case(node) { fail :not_an_open_case }
 
   removed = @dates.withdraw(node)
-  freed = take_values(edit @values, removed, @store_number)
-  @size -= freed.size
-  prove every at, value in @values { (value is not none) == @dates.graph.has_node(NodeIndex(at)) }
-  prove every other: ObjectId {
-    if @has(other) { @has_same_object(old self, other) }
-  }
-
+  freed = hand_back(edit @values, edit @size, removed, @store_number, proof_only(@dates.graph))
   prove @has_only_lost_objects(old self)
   prove @reports_withdrawal(old self, freed)
   freed
@@ -348,15 +342,9 @@ pub fn Collector.advance(edit self, to: Date) -> List<Freed<T>> fails Refusal {
   if day < @dates.today() { fail :in_the_past }
 
   removed = @dates.advance(day)
-  freed = take_values(edit @values, removed, @store_number)
-  @size -= freed.size
-  prove every at, value in @values { (value is not none) == @dates.graph.has_node(NodeIndex(at)) }
+  freed = hand_back(edit @values, edit @size, removed, @store_number, proof_only(@dates.graph))
   prove every id: ObjectId {
     (old self).is_due_before(id, to) == ((old self).has(id) and not @has(id))
-  }
-
-  prove every id: ObjectId {
-    if @has(id) { @has_same_object(old self, id) }
   }
 
   prove every id: ObjectId {
@@ -365,6 +353,18 @@ pub fn Collector.advance(edit self, to: Date) -> List<Freed<T>> fails Refusal {
 
   prove @has_cases_of(old self)
   prove @has_kept_through(old self, to)
+  prove every id: ObjectId {
+    if (old self).has(id) and not @has(id) {
+      any each in freed { each.id == id }
+    }
+  } by {
+    prove (old @dates.graph).has_node(id.handle.index)
+      and not @dates.graph.has_node(id.handle.index)
+    prove any each in removed { each.handle.index == id.handle.index }
+    prove any each in removed { each.handle == id.handle }
+    prove any each in freed { each.id.handle == id.handle }
+  }
+
   prove @reports_advance(old self, freed)
   freed
 }
@@ -509,17 +509,28 @@ fn Collector.add_node(edit self, take value: T) -> NodeIndex fails Refusal {
   node
 }
 
-fn take_values<T: Owned>(
+// Catches up with the engine after it has removed some nodes: takes their values, and lowers the
+// size. Until then the collector's own claims don't hold, so this can't be one of its methods.
+fn hand_back<T: Owned>(
   edit values: List<T?>,
+  edit size: Size,
   removed: [Removed],
   store_number: u32,
+  graph: ProofOnly<Graph>,
 ) -> List<Freed<T>> {
-  proved require every each in removed { values.get(Int(each.handle.index)) is some(some(_)) }
-  proved require removed.all_distinct(each => each.handle.index)
+  proved require is_behind_by(values, size, graph, removed)
   claim never panics
   claim terminates
   claim result.size == removed.size and has_moved(old values, values, removed, result)
   claim every each in result { each.id.store_number == store_number }
+  claim is_in_step(values, size, graph)
+  claim every at, value in values {
+    if graph.has_node(NodeIndex(at)) { identical(value, (old values)[at]) }
+  }
+
+  claim every gone in removed {
+    any each in result { each.id.handle == gone.handle }
+  }
 
   var freed = List<Freed<T>>()
   for at, each in removed {
@@ -533,6 +544,7 @@ fn take_values<T: Owned>(
     })
   }
 
+  size -= freed.size
   freed
 }
 

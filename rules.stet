@@ -236,6 +236,27 @@ spec fn Collector.describes(self, link: Link, index: LinkIndex) -> Bool {
     and days.from_expiry(link.expiry) == graph.expiry(index)
 }
 
+// Whether there's a value for each of a graph's nodes and no others, and `size` counts them.
+spec fn is_in_step<T: Owned>(values: [T?], size: Size, graph: Graph) -> Bool {
+  values.size == graph.nodes.extent()
+    and size == graph.nodes.count()
+    and every at, value in values { (value is not none) == graph.has_node(NodeIndex(at)) }
+}
+
+// Whether they would be in step, but for the values of these removed nodes.
+spec fn is_behind_by<T: Owned>(values: [T?], size: Size, graph: Graph, removed: [Removed]) -> Bool {
+  values.size == graph.nodes.extent()
+    and size == graph.nodes.count() + removed.size
+    and removed.all_distinct(each => each.handle.index)
+    and (every each in removed {
+      values.get(Int(each.handle.index)) is some(some(_)) and not graph.has_node(each.handle.index)
+    })
+    and every at, value in values {
+      (value is not none) == graph.has_node(NodeIndex(at))
+        or any each in removed { Int(each.handle.index) == at }
+    }
+}
+
 // Whether the values of the first of the removed nodes have moved to `freed`, and no others have.
 spec fn has_moved<T: Owned>(
   before: [T?],

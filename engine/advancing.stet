@@ -21,18 +21,10 @@ pub fn Dates.advance(edit self, to: DatedDay) -> List<Removed> {
       == (still_joins(old @graph, @graph, link) and (old @graph).expiry(link) >= to)
   }
 
-  claim @graph.nodes.count() == (old @graph.nodes).count() - result.size
+  claim lists_removed(old @graph, @graph, result)
   claim every each in result { (old self).is_record_of(each) and each.last_day < to }
-  claim every node: NodeIndex {
-    if (old @graph).has_node(node) and not @graph.has_node(node) {
-      any each in result { each.handle.index == node }
-    }
-  }
-
   claim every j in 0..result.size {
-    every i in 0..j {
-      result[i].handle.index != result[j].handle.index and result[i].last_day <= result[j].last_day
-    }
+    every i in 0..j { result[i].last_day <= result[j].last_day }
   }
 
   left = @today()

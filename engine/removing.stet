@@ -43,3 +43,17 @@ pub spec fn still_joins(before: Graph, after: Graph, link: LinkIndex) -> Bool {
     and after.has_node(before.source(link))
     and after.has_node(before.target(link))
 }
+
+// Whether each node that has gone is listed once, and no other is.
+pub spec fn lists_removed(before: Graph, after: Graph, removed: [Removed]) -> Bool {
+  after.nodes.count() == before.nodes.count() - removed.size
+    and removed.all_distinct(each => each.handle.index)
+    and (every each in removed {
+      before.nodes.finds(each.handle) and not after.has_node(each.handle.index)
+    })
+    and every node: NodeIndex {
+      if before.has_node(node) and not after.has_node(node) {
+        any each in removed { each.handle.index == node }
+      }
+    }
+}

@@ -13,18 +13,7 @@ pub spec fn has_lost_only_ends(graph: Graph, before: Graph) -> Bool {
 
 // Whether each node that has gone is listed once, with today as its last day.
 pub spec fn Dates.records_withdrawal(self, before: Graph, removed: [Removed]) -> Bool {
-  @graph.nodes.count() == before.nodes.count() - removed.size
-    and removed.all_distinct(each => each.handle.index)
-    and (every each in removed {
-      before.nodes.finds(each.handle)
-        and not @graph.has_node(each.handle.index)
-        and each.last_day == @today()
-    })
-    and every node: NodeIndex {
-      if before.has_node(node) and not @graph.has_node(node) {
-        any each in removed { each.handle.index == node }
-      }
-    }
+  lists_removed(before, @graph, removed) and every each in removed { each.last_day == @today() }
 }
 
 // Whether the only change since the case was closed is that some nodes have gone, with their links,
