@@ -278,6 +278,15 @@ pub fn Graph.remove_link(edit self, index: LinkIndex) {
     @links.at(previous_in).next_in = next_in
   }
 
+  // Without these two steps the proof needs a saved search, which an importer doesn't get.
+  prove @nodes.has_handles_of(old @nodes)
+  prove every node: NodeIndex {
+    was = node_in(old @nodes, node)
+    first_out = if node == source and previous_out == no_link { next_out } else { was.first_out }
+    first_in = if node == target and previous_in == no_link { next_in } else { was.first_in }
+    node_in(@nodes, node) == Node { ..was, first_out, first_in }
+  }
+
   spec halfway = @links
   prove halfway.has_handles_of(old @links)
   prove every link: LinkIndex {
