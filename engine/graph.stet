@@ -318,9 +318,12 @@ pub fn Graph.remove_link(edit self, index: LinkIndex) {
     link == index or link_in(@links, link) == link_in(bypassed, link)
   }
 
-  prove is_spliced_out(old self, @nodes, @links, index)
-  proof splicing_out_keeps_lists(old self, @nodes, @links, index, :outgoing)
-  proof splicing_out_keeps_lists(old self, @nodes, @links, index, :incoming)
+  // The steps above add up to a splice, which keeps the source's list and the target's.
+  proof {
+    prove is_spliced_out(old self, @nodes, @links, index)
+    splicing_out_keeps_lists(old self, @nodes, @links, index, :outgoing)
+    splicing_out_keeps_lists(old self, @nodes, @links, index, :incoming)
+  }
 }
 
 // A walk over a node's links starts at its first, and takes the next until that's no_link.
